@@ -1,0 +1,93 @@
+// One drain's visits, and which of them were callbacks. Nothing here is stored: it's worked out
+// from the visits each time, so one that's entered late or corrected can't leave a stale link
+// behind.
+import sql { Row }
+import ./work { Cause, Method }
+
+pub const max_guarantee_days = 3650
+pub type GuaranteeDays = Int where 1 <= it <= max_guarantee_days
+
+// The facts about a visit that the rules depend on.
+pub data Visit is Row {
+  id: Int,
+  drain_id: Int,
+  crew_id: Int,
+  called_at: Moment,
+  visited_at: Moment,
+  guarantee_days: GuaranteeDays,
+  cause: Cause,
+  method: Method,
+}
+
+pub fn Visit.guarantee_ends_at(self) -> Moment { @visited_at + 24h * @guarantee_days }
+
+fn Visit.guarantees(self, moment: Moment) -> Bool { @visited_at <= moment < @guarantee_ends_at() }
+
+// The call's time counts too, so that a slow response can't hide a failed fix.
+fn Visit.is_repeated_by(self, next: Visit) -> Bool {
+  @guarantees(next.called_at) or @guarantees(next.visited_at)
+}
+
+pub type History { pub readonly visits: List<Visit> = [] }
+  // They're all to one drain, oldest first, and no two were at the same moment.
+  claim every later in 0..@visits.size {
+    every earlier in 0..later { is_earlier_on_drain(@visits[earlier], @visits[later]) }
+  }
+
+pub fn History.new() -> History { History {} }
+
+pub fn History.add(edit self, visit: Visit) {
+  require @visits.last() is not some(last)
+    or (last.drain_id == visit.drain_id and last.visited_at < visit.visited_at)
+  claim @visits == old @visits + [visit]
+
+  @visits.push(visit)
+}
+
+// Returns the position of the visit that this one is a callback of, or none if it isn't a callback.
+pub fn History.charged_to(self, at: Size) -> Size? {
+  require at < @visits.size
+  claim if result is some(blamed) { blamed < at }
+  claim every other in 0..@visits.size {
+    (result == other) == is_callback_of(@visits, @visits[at], @visits[other])
+  }
+
+  if at > 0 and @visits[at - 1].is_repeated_by(@visits[at]) { at - 1 } else { none }
+}
+
+// Returns the position of the callback that's charged to this visit, if there's one.
+pub fn History.callback(self, at: Size) -> Size? {
+  require at < @visits.size
+  claim if result is some(next) { at < next < @visits.size }
+  claim every other in 0..@visits.size {
+    (result == other) == is_callback_of(@visits, @visits[other], @visits[at])
+  }
+
+  next = at + 1
+  if next < @visits.size and @charged_to(next) is not none { next } else { none }
+}
+
+// ## The rules in the spec's words
+// These go by drains and times, and not by positions in a list.
+
+spec fn is_earlier_on_drain(earlier: Visit, later: Visit) -> Bool {
+  earlier.drain_id == later.drain_id and earlier.visited_at < later.visited_at
+}
+
+spec fn is_in_guarantee(visit: Visit, moment: Moment) -> Bool {
+  visit.visited_at <= moment and moment < visit.visited_at + 24h * visit.guarantee_days
+}
+
+pub spec fn is_callback_of(visits: [Visit], repeat: Visit, fix: Visit) -> Bool {
+  is_earlier_on_drain(fix, repeat)
+    and not (any other in visits {
+      is_earlier_on_drain(fix, other) and is_earlier_on_drain(other, repeat)
+    })
+    and (is_in_guarantee(fix, repeat.called_at) or is_in_guarantee(fix, repeat.visited_at))
+}
+
+// However busy a drain is, one visit never has two callbacks held against it.
+pub proof fn nobody_is_charged_twice(history: History, first: Size, second: Size) {
+  require first < second < history.visits.size
+  claim history.charged_to(first) is none or history.charged_to(first) != history.charged_to(second)
+}
