@@ -17,6 +17,7 @@ pub data Visit is Row {
   guarantee_days: GuaranteeDays,
   cause: Cause,
   method: Method,
+  is_repair_declined: Bool,
 }
 
 pub fn Visit.guarantee_ends_at(self) -> Moment { @visited_at + 24h * @guarantee_days }

@@ -14,6 +14,7 @@ pub fn visit_on(number: Int) -> Visit {
     guarantee_days: 30,
     cause: :grease,
     method: :rodding,
+    is_repair_declined: false,
   }
 }
 

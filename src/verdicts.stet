@@ -1,0 +1,74 @@
+// How each visit turned out, and which episode it's part of.
+import json { Json }
+import ./history { History, Visit, is_callback_of }
+
+// Only `lasted` and `called_back` count toward a rate.
+pub type Outcome = in_guarantee | excused | lasted | called_back
+pub Outcome is Json
+
+pub data Verdict {
+  outcome: Outcome,
+  guarantee_ends_at: Moment,
+  callback_of: Int?,     // The visit that this one is charged to
+  called_back_by: Int?,  // The visit that's charged to this one
+  episode_id: Int,       // The visit that began its episode
+}
+
+pub Verdict is Json { writes_null = true }
+
+// A visit that has already failed still waits for its guarantee to end. Otherwise recent failures
+// would be counted before the recent fixes that lasted, and every rate would look worse than it is.
+pub fn outcome(drain: History, at: Size, now: Moment) -> Outcome {
+  require at < drain.visits.size
+  spec this = drain.visits[at]
+  spec is_over = now >= this.visited_at + 24h * this.guarantee_days
+  spec has_callback = any other in drain.visits { is_callback_of(drain.visits, other, this) }
+  claim (result == :in_guarantee) == not is_over
+  claim (result == :excused) == (is_over and this.is_repair_declined)
+  claim (result == :called_back) == (is_over and not this.is_repair_declined and has_callback)
+
+  // Nobody is blamed for a declined repair, or for a drain that no crew went back to.
+  claim if result == :called_back {
+    not this.is_repair_declined and any other in drain.visits { other.visited_at > this.visited_at }
+  }
+
+  visit = drain.visits[at]
+  if now < visit.guarantee_ends_at() { return :in_guarantee }
+  if visit.is_repair_declined { return :excused }
+  if drain.callback(at) is none { :lasted } else { :called_back }
+}
+
+// Returns a verdict for each of the drain's visits, in the same order.
+pub fn judge(drain: History, now: Moment) -> List<Verdict> {
+  claim result.size == drain.visits.size
+  claim every at in 0..result.size { is_right(result, at, drain, now) }
+
+  var verdicts = List<Verdict>()
+  for at, visit in drain.visits {
+    invariant verdicts.size == at
+    invariant every done in 0..at { is_right(verdicts, done, drain, now) }
+
+    fix = drain.charged_to(at)
+    verdicts.push(Verdict {
+      outcome: outcome(drain, at, now),
+      guarantee_ends_at: visit.guarantee_ends_at(),
+      callback_of: fix.map(other => drain.visits[other].id),
+      called_back_by: drain.callback(at).map(other => drain.visits[other].id),
+      episode_id: if fix is some(other) { verdicts[other].episode_id } else { visit.id },
+    })
+  }
+
+  verdicts
+}
+
+// A callback joins the episode of the visit that it's charged to, and any other visit begins one.
+spec fn is_right(verdicts: [Verdict], at: Size, drain: History, now: Moment) -> Bool {
+  verdict = verdicts[at]
+  verdict.outcome == outcome(drain, at, now)
+    and verdict.called_back_by == drain.callback(at).map(other => drain.visits[other].id)
+    and match drain.charged_to(at) {
+      some(fix) => verdict.callback_of == drain.visits[fix].id
+        and verdict.episode_id == verdicts[fix].episode_id
+      none => verdict.callback_of is none and verdict.episode_id == drain.visits[at].id
+    }
+}
