@@ -1,26 +1,62 @@
 // Who is calling, and which rows they may reach. A statement takes each table from one of these
 // functions, so a handler can't forget the rule.
 
+import json { Json }
 import keys
-import sql
+import sql { Row }
 import server/auth
-import server/http { SignedIn }
+import server/http { MaybeStaff, Staff }
 import server/row_ids
 import server/tables
+import server/verbs
 
 // ## Callers
 
-const owner_id: Str = "1"
+// In order of rank, since the library knows a role by its number.
+pub type Role = crew | dispatcher | owner
+pub Role is Json, Row
 
-// The owner's token is a setting.
+// A handler's first parameter is one of these.
+pub type User = MaybeStaff<Text>  // Anyone who's signed in
+pub type Office = Staff<Text>     // A dispatcher or an owner
+pub type Owner = verbs.HasRole<Text, owner_rank>
+
+pub const office_rank = Int(Role.dispatcher)
+const owner_rank = 2  // A type's argument has to be a plain number.
+expect owner_rank == Int(Role.owner)
+
+// A migration adds this account.
+const first_owner_id: Str = "1"
+
+data TokenHolder is Row { id: Int, role: Role }
+
+// The first owner's token is a setting. Every other is stored, as its hash.
 pub fn sign_in(request: http.SignInRequest, owner_token: keys.Key) -> auth.SignIn<Text> {
   proof = auth.verify_key("OWNER_TOKEN", request.bearer(), owner_token) catch e {
     return auth.key_unavailable(e)
   }
 
-  if proof is none { return :unknown }
-  auth.by_proof_lookup(proof, _ => :found(copy owner_id, 0))
+  if proof is not none {
+    return auth.by_proof_lookup(proof, _ => :found(copy first_owner_id, owner_rank))
+  }
+
+  auth.by_hash(request.bearer(), hash => {
+    holder = Accounts.whole().find_by_token<TokenHolder>("token_hash", hash) else return :unknown
+    :found("{holder.id}", Int(holder.role))
+  })
 }
+
+// ## Accounts
+
+pub type Accounts {}
+Accounts is tables.Shared { name = "account" }
+
+pub Accounts is row_ids.Table {
+  Key = Int
+  fn column() -> row_ids.Column { Accounts.whole().ids_in("id") }
+}
+
+pub fn all_accounts(_: Owner) -> sql.Writable<Accounts, sql.Everyone> { Accounts.rows() }
 
 // ## Crews
 
@@ -32,4 +68,7 @@ pub Crews is row_ids.Table {
   fn column() -> row_ids.Column { Crews.whole().ids_in("id") }
 }
 
-pub fn all_crews(_: SignedIn<Text>) -> sql.Writable<Crews, sql.Everyone> { Crews.rows() }
+pub fn all_crews(_: Owner) -> sql.Writable<Crews, sql.Everyone> { Crews.rows() }
+
+// Everyone may see the crews' names.
+pub fn crews() -> sql.Rows<Crews> { Crews.rows().read_only() }

@@ -9,11 +9,13 @@ import server/config
 import server/db { Db }
 import server/http
 import ./access
+import ./accounts
 import ./crews
 import ./database
 
 fn add_routes(edit router: http.Router<Text>) {
   crews.add_routes(edit router)
+  accounts.add_routes(edit router)
   router.health("/healthz", () => true)
 }
 
@@ -27,7 +29,7 @@ pub fn main() {
     fail config.invalid("OWNER_TOKEN", "it's under 16 bytes, so it could be guessed")
   }
 
-  http_config = http.Config { max_body: 65_536 }
+  http_config = http.Config { max_body: 65_536, staff_role: access.office_rank }
 
   // Check the settings first, since a migration can't be undone.
   http_config.validate(host)

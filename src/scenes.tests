@@ -26,3 +26,17 @@ pub fn owner() -> TestClient { with_token("owner", owner_token) }
 pub fn new_crew(name: Str) -> Int {
   owner().post("/crews", json.object().put("name", name).finish()).int_at("id")
 }
+
+fn new_account(name: Str, body: Str) -> TestClient {
+  id = owner().post("/accounts", body).int_at("id")
+  with_token(name, owner().post("/accounts/{id}/token", "").text_at("token"))
+}
+
+pub fn new_dispatcher() -> TestClient {
+  new_account("dispatcher", `{"name":"Dee","role":"dispatcher"}`)
+}
+
+pub fn new_crew_member(crew_id: Int) -> TestClient {
+  body = json.object().put("name", "Cal").put("role", "crew").put("crew_id", crew_id).finish()
+  new_account("crew {crew_id}", body)
+}

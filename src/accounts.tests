@@ -1,0 +1,47 @@
+import keys
+import server/scenarios { anonymous }
+import ./scenes { new_crew, new_crew_member, new_dispatcher, owner, with_server, with_token }
+
+with scenarios, Keys, keys.KeyChecks = scenes.test_keys()
+
+test "a token works until it's replaced or revoked" {
+  with_server(() => {
+    dispatcher = new_dispatcher()
+    expect dispatcher.get("/crews").status() == 200 and anonymous().get("/crews").status() == 401
+
+    renewed = with_token("renewed", owner().post("/accounts/2/token", "").text_at("token"))
+    expect dispatcher.get("/crews").status() == 401 and renewed.get("/crews").status() == 200
+
+    expect owner().delete("/accounts/2/token").status() == 204
+    expect renewed.get("/crews").status() == 401
+    expect owner().post("/accounts/9/token", "").status() == 404
+  })
+}
+
+test "only an owner manages accounts and crews" {
+  with_server(() => {
+    for client in [new_dispatcher(), new_crew_member(new_crew("Moles"))] {
+      expect client.get("/accounts").status() == 403
+      expect client.post("/accounts", `{"name":"me","role":"owner"}`).status() == 403
+      expect client.post("/accounts/1/token", "").status() == 403
+      expect client.delete("/accounts/2/token").status() == 403
+      expect client.post("/crews", `{"name":"Owls"}`).status() == 403
+    }
+
+    expect owner().get("/accounts").int_at("items.size") == 3
+  })
+}
+
+test "a crew's account names a real crew, and no other account names one" {
+  with_server(() => {
+    _ = new_crew("Moles")
+    for body in [
+      `{"name":"a","role":"crew"}`,
+      `{"name":"a","role":"crew","crew_id":2}`,
+      `{"name":"a","role":"dispatcher","crew_id":1}`,
+    ] {
+      refused = owner().post("/accounts", body)
+      expect refused.status() == 400 and refused.text_at("field") == "crew_id"
+    }
+  })
+}
