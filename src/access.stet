@@ -72,3 +72,24 @@ pub fn all_crews(_: Owner) -> sql.Writable<Crews, sql.Everyone> { Crews.rows() }
 
 // Everyone may see the crews' names.
 pub fn crews() -> sql.Rows<Crews> { Crews.rows().read_only() }
+
+// ## Properties and drains
+
+pub type Properties {}
+Properties is tables.Shared { name = "property" }
+
+pub Properties is row_ids.Table {
+  Key = Int
+  fn column() -> row_ids.Column { Properties.whole().ids_in("id") }
+}
+
+pub type Drains {}
+Drains is tables.Shared { name = "drain" }
+
+pub Drains is row_ids.Table {
+  Key = Int
+  fn column() -> row_ids.Column { Drains.whole().ids_in("id") }
+}
+
+pub fn properties(_: Office) -> sql.Writable<Properties, sql.Everyone> { Properties.rows() }
+pub fn drains(_: Office) -> sql.Writable<Drains, sql.Everyone> { Drains.rows() }

@@ -33,5 +33,20 @@ pub Migrations is db.Schema {
         insert into account (name, role) values ('owner', 'owner')
         """,
     ),
+    db.step(
+      "create_property_and_drain",
+      """
+        create table property (
+          id bigserial primary key,
+          address text not null,
+          address_key text not null constraint address_is_unique unique);
+        create table drain (
+          id bigserial primary key,
+          property_id bigint not null references property,
+          label text not null,
+          label_key text not null,
+          constraint label_is_unique unique (property_id, label_key))
+        """,
+    ),
   ]
 }

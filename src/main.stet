@@ -12,10 +12,12 @@ import ./access
 import ./accounts
 import ./crews
 import ./database
+import ./properties
 
 fn add_routes(edit router: http.Router<Text>) {
   crews.add_routes(edit router)
   accounts.add_routes(edit router)
+  properties.add_routes(edit router)
   router.health("/healthz", () => true)
 }
 

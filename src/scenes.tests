@@ -40,3 +40,9 @@ pub fn new_crew_member(crew_id: Int) -> TestClient {
   body = json.object().put("name", "Cal").put("role", "crew").put("crew_id", crew_id).finish()
   new_account("crew {crew_id}", body)
 }
+
+// Adds a property with one drain, and returns the drain's id.
+pub fn new_drain(address: Str) -> Int {
+  id = owner().post("/properties", json.object().put("address", address).finish()).int_at("id")
+  owner().post("/properties/{id}/drains", `{"label":"Main run"}`).int_at("id")
+}

@@ -1,0 +1,88 @@
+// The properties that the company serves, and the drain runs at each.
+import error
+import json { Json }
+import sql { Row }
+import server/db { Page, Tx }
+import server/http { Created }
+import server/row
+import server/row_ids { Id }
+import server/verbs { Verbs }
+import ./access { Drains, Office, Properties }
+import ./input { Paging }
+import ./names { Name }
+
+pub fn add_routes(edit router: http.Router<Text>) {
+  router.read("GET /properties", list_properties)
+  router.change("POST /properties", add_property)
+  router.query("GET /properties/:id", show_property)
+  router.change("PUT /properties/:id", correct_property)
+  router.query("GET /properties/:id/drains", list_drains)
+  router.change("POST /properties/:id/drains", add_drain)
+  router.query("GET /drains/:id", show_drain)
+  router.change("PUT /drains/:id", correct_drain)
+}
+
+// ## Properties
+
+data Property is Json, Row { id: Id<Properties>, address: Text }
+data PropertyDetails is Json { address: Name }
+data Search is http.Query { address: Name? }
+
+fn list_properties(office: Office, search: Search, paging: Paging) -> Page<Property> {
+  var rows = access.properties(office)
+  if search.address is some(part) {
+    rows = rows.where("strpos(address_key, {names.key(part)}) > 0")
+  }
+
+  db.page<Property>(rows, "id", paging.page())
+}
+
+fn show_property(office: Office, edit tx: Tx, id: Int) -> Property {
+  error.found(tx.find<Property>(access.properties(office), id))
+}
+
+// A unique key refuses a second property with the same address, and the reply is then a 409.
+fn add_property(office: Office, edit tx: Tx, new: PropertyDetails) -> Created<Property> {
+  Created(row.required(tx.execute_one<Property>("""
+    insert into {access.properties(office)} (address, address_key)
+    values ({new.address}, {names.key(new.address)}) returning *
+    """)))
+}
+
+fn correct_property(office: Office, edit tx: Tx, id: Int, new: PropertyDetails) -> Property {
+  error.found(tx.execute_one<Property>("""
+    update {access.properties(office)}
+    set address = {new.address}, address_key = {names.key(new.address)}
+    where id = {id} returning *
+    """))
+}
+
+// ## Drains
+
+pub data Drain is Json, Row { id: Id<Drains>, property_id: Int, label: Text }
+data DrainDetails is Json { label: Name }
+
+fn list_drains(office: Office, edit tx: Tx, id: Int, paging: Paging) -> Page<Drain> {
+  property = show_property(office, edit tx, id)
+  tx.page<Drain>(access.drains(office).where("property_id = {property.id}"), "id", paging.page())
+}
+
+pub fn show_drain(office: Office, edit tx: Tx, id: Int) -> Drain {
+  error.found(tx.find<Drain>(access.drains(office), id))
+}
+
+// A unique key refuses a label that the property already has.
+fn add_drain(office: Office, edit tx: Tx, id: Int, new: DrainDetails) -> Created<Drain> {
+  property = show_property(office, edit tx, id)
+  Created(row.required(tx.execute_one<Drain>("""
+    insert into {access.drains(office)} (property_id, label, label_key)
+    values ({property.id}, {new.label}, {names.key(new.label)}) returning *
+    """)))
+}
+
+fn correct_drain(office: Office, edit tx: Tx, id: Int, new: DrainDetails) -> Drain {
+  error.found(tx.execute_one<Drain>("""
+    update {access.drains(office)} set label = {new.label}, label_key = {names.key(new.label)}
+    where id = {id} returning *
+    """))
+}

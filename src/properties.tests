@@ -1,0 +1,42 @@
+import keys
+import tasks
+import server/scenarios
+import ./scenes { new_crew, new_crew_member, new_dispatcher, new_drain, owner, with_server }
+
+with scenarios, Keys, keys.KeyChecks = scenes.test_keys()
+
+test "a dispatcher logs a property and its drains, finds them and corrects them" {
+  with_server(() => {
+    dispatcher = new_dispatcher()
+    _ = new_drain("3 High Street")
+    expect dispatcher.post("/properties", `{"address":"12 Mil Lane"}`).int_at("id") == 2
+    expect dispatcher.put("/properties/2", `{"address":"12 Mill Lane"}`).status() == 200
+    expect dispatcher.post("/properties/2/drains", `{"label":"Kichen"}`).int_at("id") == 2
+    expect dispatcher.put("/drains/2", `{"label":"Kitchen"}`).status() == 200
+
+    expect dispatcher.get("/properties?address=MILL").json_at("items")
+      == `[{"id":2,"address":"12 Mill Lane"}]`
+    expect dispatcher.get("/properties/2/drains").json_at("items")
+      == `[{"id":2,"property_id":2,"label":"Kitchen"}]`
+    expect dispatcher.post("/properties/3/drains", `{"label":"Yard"}`).status() == 404
+    expect dispatcher.get("/drains/3").status() == 404
+    expect new_crew_member(new_crew("Moles")).get("/properties").status() == 403
+  })
+}
+
+test "one pipe can't be entered twice, even by two dispatchers at once" {
+  with_server(() => {
+    dispatchers = [new_dispatcher(), new_dispatcher()]
+    bodies = [`{"address":"12 Mill Lane"}`, `{"address":"12  mill lane "}`]
+    statuses = tasks.map_index(2, i => dispatchers[i].post("/properties", bodies[i]).status())
+    expect statuses.sorted() == [201, 409]
+
+    drains = "/properties/{owner().get("/properties").int_at("items.0.id")}/drains"
+    expect owner().post(drains, `{"label":"Main run"}`).status() == 201
+    expect owner().post(drains, `{"label":"MAIN RUN"}`).status() == 409
+
+    // Another property may use that label, but can't take the first one's address.
+    other = owner().get("/drains/{new_drain("3 High Street")}").int_at("property_id")
+    expect owner().put("/properties/{other}", bodies[0]).status() == 409
+  })
+}
