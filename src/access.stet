@@ -9,6 +9,7 @@ import server/http { MaybeStaff, Staff }
 import server/row_ids
 import server/tables
 import server/verbs
+import ./calls { Call }
 
 // ## Callers
 
@@ -73,6 +74,13 @@ pub fn all_crews(_: Owner) -> sql.Writable<Crews, sql.Everyone> { Crews.rows() }
 // Everyone may see the crews' names.
 pub fn crews() -> sql.Rows<Crews> { Crews.rows().read_only() }
 
+data CrewId is Row { crew_id: Int? }
+
+fn crew_of(user: User) -> sql.Rows<CrewId> {
+  account_id = user.caller.id.to_int() else panic("sign_in gives every caller a numeric id")
+  "select crew_id from {Accounts.rows()} where id = {account_id}"
+}
+
 // ## Properties and drains
 
 pub type Properties {}
@@ -93,3 +101,34 @@ pub Drains is row_ids.Table {
 
 pub fn properties(_: Office) -> sql.Writable<Properties, sql.Everyone> { Properties.rows() }
 pub fn drains(_: Office) -> sql.Writable<Drains, sql.Everyone> { Drains.rows() }
+
+// ## Calls
+
+pub type Calls {}
+Calls is tables.Shared { name = "call" }
+
+pub Calls is row_ids.Table {
+  Key = Int
+  fn column() -> row_ids.Column { Calls.whole().ids_in("id") }
+}
+
+pub fn calls(_: Office) -> sql.Writable<Calls, sql.Everyone> { Calls.rows() }
+pub fn described_calls(_: Office) -> sql.Rows<Call> { describe(Calls.rows().read_only()) }
+
+// A crew sees only the calls that are assigned to it.
+pub fn calls_seen_by(user: User) -> sql.Rows<Call> {
+  if user.staff is some(office) { return described_calls(office) }
+  describe(
+    Calls.rows().read_only().where("crew_id = (select own.crew_id from {crew_of(user)} own)")
+  )
+}
+
+fn describe(rows: sql.Rows<Calls>) -> sql.Rows<Call> {
+  """
+    select call.id, call.drain_id, property.address, drain.label as drain_label, call.received_at,
+      call.problem, call.crew_id
+    from {rows}
+    join {Drains.rows()} on drain.id = call.drain_id
+    join {Properties.rows()} on property.id = drain.property_id
+    """
+}

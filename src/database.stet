@@ -48,5 +48,18 @@ pub Migrations is db.Schema {
           constraint label_is_unique unique (property_id, label_key))
         """,
     ),
+    db.step(
+      "create_call",
+      """
+        create table call (
+          id bigserial primary key,
+          drain_id bigint not null references drain,
+          received_at timestamptz not null,
+          problem text not null,
+          crew_id bigint references crew);
+        create index call_by_drain on call (drain_id, id);
+        create index call_by_crew on call (crew_id, id)
+        """,
+    ),
   ]
 }

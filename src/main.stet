@@ -10,6 +10,7 @@ import server/db { Db }
 import server/http
 import ./access
 import ./accounts
+import ./calls
 import ./crews
 import ./database
 import ./properties
@@ -18,6 +19,7 @@ fn add_routes(edit router: http.Router<Text>) {
   crews.add_routes(edit router)
   accounts.add_routes(edit router)
   properties.add_routes(edit router)
+  calls.add_routes(edit router)
   router.health("/healthz", () => true)
 }
 

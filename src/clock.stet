@@ -1,0 +1,6 @@
+// The time comes from the database, so that every copy of the server agrees on it.
+import server/db { Tx }
+import server/row
+
+// It's the same throughout a transaction.
+pub fn now(edit tx: Tx) -> Moment { row.required(tx.one<Moment>("select now()")) }
