@@ -126,9 +126,29 @@ pub fn calls_seen_by(user: User) -> sql.Rows<Call> {
 fn describe(rows: sql.Rows<Calls>) -> sql.Rows<Call> {
   """
     select call.id, call.drain_id, property.address, drain.label as drain_label, call.received_at,
-      call.problem, call.crew_id
+      call.problem, call.crew_id, visit.id as visit_id
     from {rows}
     join {Drains.rows()} on drain.id = call.drain_id
     join {Properties.rows()} on property.id = drain.property_id
+    left join {Visits.rows()} on visit.call_id = call.id
     """
+}
+
+// ## Visits
+
+pub type Visits {}
+Visits is tables.Shared { name = "visit" }
+
+pub Visits is row_ids.Table {
+  Key = Int
+  fn column() -> row_ids.Column { Visits.whole().ids_in("id") }
+}
+
+// A crew sees only its own visits.
+pub fn visits_seen_by(user: User) -> sql.Rows<Visits> { visits_to_record(user).read_only() }
+
+// A crew can't add a visit in another's name.
+pub fn visits_to_record(user: User) -> sql.Writable<Visits, sql.Everyone> {
+  if user.staff is not none { return Visits.rows() }
+  Visits.rows().restrict_to("crew_id = (select own.crew_id from {crew_of(user)} own)")
 }

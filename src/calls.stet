@@ -30,16 +30,18 @@ pub data Call is Row {
   received_at: Moment,
   problem: Text,
   crew_id: Int?,
+  visit_id: Int?,  // A call is open until it has a visit.
 }
 
 pub Call is Json { writes_null = true }
 
-data Filter is http.Query { drain_id: Int?, crew_id: Int? }
+data Filter is http.Query { drain_id: Int?, crew_id: Int?, is_open: Bool? }
 
 fn list_calls(user: User, filter: Filter, paging: Paging) -> Page<Call> {
   var rows = access.calls_seen_by(user)
   if filter.drain_id is some(id) { rows = rows.where("drain_id = {id}") }
   if filter.crew_id is some(id) { rows = rows.where("crew_id = {id}") }
+  if filter.is_open is some(is_open) { rows = rows.where("(visit_id is null) = {is_open}") }
   db.page<Call>(rows, "id desc", paging.page())
 }
 
@@ -86,10 +88,26 @@ fn correct_call(office: Office, edit tx: Tx, id: Int, patch: http.Patch<Details>
   before = error.found(tx.find<Editable>(access.calls(office), id))
   details = patch.applied_to(before.details)
   check_details(office, edit tx, details)
+  if details != Details { ..before.details, problem: details.problem } {
+    check_is_open(office, edit tx, id)
+  }
+
   tx.save(access.calls(office), before, Editable { id, details })
   row.required(tx.find<Call>(access.described_calls(office), id))
 }
 
 fn cancel_call(office: Office, edit tx: Tx, id: Int) {
+  check_is_open(office, edit tx, id)
   tx.must_change("delete from {access.calls(office)} where id = {id}")
+}
+
+// The visit's foreign key would refuse the change too, but wouldn't say why.
+fn check_is_open(office: Office, edit tx: Tx, id: Int) {
+  if error.found(tx.find<Call>(access.described_calls(office), id)).visit_id is not none {
+    fail already_visited()
+  }
+}
+
+pub fn already_visited() -> error.Error {
+  error.conflict("That call already has a visit.", code: "already_visited")
 }

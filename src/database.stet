@@ -61,5 +61,30 @@ pub Migrations is db.Schema {
         create index call_by_crew on call (crew_id, id)
         """,
     ),
+    // A visit repeats its call's drain, crew and time, so that a drain's history is read from one
+    // table. The foreign key keeps the two the same.
+    db.step(
+      "create_visit",
+      """
+        alter table call add unique (id, drain_id, crew_id, received_at);
+        create table visit (
+          id bigserial primary key,
+          call_id bigint not null unique,
+          drain_id bigint not null,
+          crew_id bigint not null,
+          called_at timestamptz not null,
+          visited_at timestamptz not null,
+          guarantee_days integer not null check (guarantee_days between 1 and 3650),
+          cause text not null,
+          method text not null,
+          advised_repair text,
+          notes text not null,
+          foreign key (call_id, drain_id, crew_id, called_at)
+            references call (id, drain_id, crew_id, received_at),
+          constraint visit_follows_call check (visited_at >= called_at),
+          constraint one_visit_at_a_time unique (drain_id, visited_at));
+        create index visit_by_crew on visit (crew_id, id)
+        """,
+    ),
   ]
 }

@@ -13,13 +13,16 @@ import ./accounts
 import ./calls
 import ./crews
 import ./database
+import ./history
 import ./properties
+import ./visits
 
 fn add_routes(edit router: http.Router<Text>) {
   crews.add_routes(edit router)
   accounts.add_routes(edit router)
   properties.add_routes(edit router)
   calls.add_routes(edit router)
+  visits.add_routes(edit router)
   router.health("/healthz", () => true)
 }
 
@@ -33,6 +36,7 @@ pub fn main() {
     fail config.invalid("OWNER_TOKEN", "it's under 16 bytes, so it could be guessed")
   }
 
+  guarantee_days = settings.int("GUARANTEE_DAYS", 1, history.max_guarantee_days) else 30
   http_config = http.Config { max_body: 65_536, staff_role: access.office_rank }
 
   // Check the settings first, since a migration can't be undone.
@@ -46,7 +50,7 @@ pub fn main() {
   // Up to four cores serve requests. They share what's created above, and the database's
   // connections. Each has its own copy of anything that's created inside this call.
   cores.each(config.core_count(port), _ => {
-    with Db = opened {
+    with Db = opened, settings.Given = settings.give(visits.Terms { guarantee_days }) {
       http.serve(
         host,
         port,

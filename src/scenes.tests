@@ -46,3 +46,8 @@ pub fn new_drain(address: Str) -> Int {
   id = owner().post("/properties", json.object().put("address", address).finish()).int_at("id")
   owner().post("/properties/{id}/drains", `{"label":"Main run"}`).int_at("id")
 }
+
+pub fn new_call(drain_id: Int, crew_id: Int, received_at: Str) -> Int {
+  body = json.object().put("drain_id", drain_id).put("crew_id", crew_id)
+  owner().post("/calls", body.put("received_at", received_at).finish()).int_at("id")
+}

@@ -8,3 +8,7 @@ pub Cause is Json, Row
 
 pub type Method = plunging | rodding | snaking | jetting | root_cutting | chemical | other
 pub Method is Json, Row
+
+// Lasting work that a crew can advise, beyond clearing the blockage.
+pub type Repair = relining | excavation | descaling | root_removal | grease_trap | other
+pub Repair is Json, Row

@@ -1,0 +1,91 @@
+// What a crew found and did when it answered a call.
+import error
+import json { Json }
+import settings
+import sql { Row }
+import server/db { Page, Tx }
+import server/http { Created }
+import server/row
+import server/row_ids { Id }
+import server/verbs { Verbs }
+import ./access { User, Visits }
+import ./calls { Call }
+import ./clock
+import ./history { GuaranteeDays }
+import ./input { Paging }
+import ./work { Cause, Method, Repair }
+
+pub fn add_routes(edit router: http.Router<Text>) {
+  router.change("POST /calls/:id/visit", record_visit)
+  router.query("GET /visits", list_visits)
+  router.query("GET /visits/:id", show_visit)
+}
+
+// What the company promises for the visits that are recorded from now on.
+pub data Terms { guarantee_days: GuaranteeDays }
+
+pub data VisitRecord is Row {
+  id: Id<Visits>,
+  call_id: Int,
+  drain_id: Int,
+  crew_id: Int,
+  called_at: Moment,
+  visited_at: Moment,
+  cause: Cause,
+  method: Method,
+  advised_repair: Repair?,
+  notes: Text,
+}
+
+pub VisitRecord is Json { writes_null = true }
+
+data Filter is http.Query { drain_id: Int?, crew_id: Int? }
+
+fn list_visits(user: User, edit tx: Tx, filter: Filter, paging: Paging) -> Page<VisitRecord> {
+  var rows = access.visits_seen_by(user)
+  if filter.drain_id is some(id) { rows = rows.where("drain_id = {id}") }
+  if filter.crew_id is some(id) { rows = rows.where("crew_id = {id}") }
+  tx.page<VisitRecord>(rows, "id desc", paging.page())
+}
+
+fn show_visit(user: User, edit tx: Tx, id: Int) -> VisitRecord {
+  error.found(tx.find<VisitRecord>(access.visits_seen_by(user), id))
+}
+
+type Notes = Text where it.char_count() <= 2000
+
+data NewVisit is Json {
+  visited_at: Moment?,
+  cause: Cause,
+  method: Method,
+  advised_repair: Repair?,
+  notes: Notes = "",
+}
+
+fn check_time(visited_at: Moment, called_at: Moment, now: Moment) {
+  if visited_at < called_at { fail input.invalid("visited_at", "can't be before the call") }
+  if visited_at > now { fail input.invalid("visited_at", "can't be in the future") }
+}
+
+// The visit is the assigned crew's, even if the office enters it.
+fn record_visit(user: User, edit tx: Tx, id: Int, new: NewVisit) -> Created<VisitRecord> {
+  call = error.found(tx.find<Call>(access.calls_seen_by(user), id))
+  crew_id = call.crew_id else fail error.conflict("That call has no crew yet.", code: "unassigned")
+  if call.visit_id is not none { fail calls.already_visited() }
+
+  now = clock.now(edit tx)
+  visited_at = new.visited_at else now
+  check_time(visited_at, call.received_at, now)
+
+  // A unique key refuses a second visit to the drain at the same moment, with a 409.
+  guarantee_days = settings.Given<Terms>.get().guarantee_days
+  Created(row.required(tx.execute_one<VisitRecord>("""
+    insert into {access.visits_to_record(user)} (
+      call_id, drain_id, crew_id, called_at, visited_at, guarantee_days,
+      cause, method, advised_repair, notes)
+    values (
+      {id}, {call.drain_id}, {crew_id}, {call.received_at}, {visited_at}, {guarantee_days},
+      {new.cause}, {new.method}, {new.advised_repair}, {new.notes})
+    returning *
+    """)))
+}

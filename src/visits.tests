@@ -1,0 +1,90 @@
+import keys
+import tasks
+import server/scenarios
+import ./scenes { new_call, new_crew, new_crew_member, new_drain, owner, with_server }
+
+with scenarios, Keys, keys.KeyChecks = scenes.test_keys()
+
+const rodded: Str = `{"cause":"grease","method":"rodding"}`
+
+fn rodded_at(time: Str) -> Text {
+  json.object().put("visited_at", time).put("cause", "grease").put("method", "rodding").finish()
+}
+
+test "a crew records a visit for its own call, and sees only its own visits" {
+  with_server(() => {
+    (moles, owls) = (new_crew_member(new_crew("Moles")), new_crew_member(new_crew("Owls")))
+    _ = new_call(new_drain("12 Mill Lane"), 1, "2027-02-01T01:00:00Z")
+    expect moles.get("/calls?is_open=true").int_at("items.size") == 1
+    expect owls.post("/calls/1/visit", rodded).status() == 404
+
+    body = `{"cause":"roots","method":"jetting","advised_repair":"relining","notes":"At 4 m"}`
+    expect moles.post("/calls/1/visit", body).status() == 201
+    seen = moles.get("/visits/1")
+    expect seen.text_at("cause") == "roots" and seen.text_at("advised_repair") == "relining"
+    expect moles.get("/calls?is_open=true").int_at("items.size") == 0
+    expect moles.get("/calls?is_open=false").int_at("items.0.visit_id") == 1
+
+    expect owls.get("/visits/1").status() == 404
+    expect owls.get("/visits?crew_id=1").int_at("items.size") == 0
+    expect owner().get("/visits?crew_id=1&drain_id=1").int_at("items.size") == 1
+  })
+}
+
+test "a visit needs a crew, a known cause, and a time of its own between the call and now" {
+  with_server(() => {
+    (crew_id, drain_id) = (new_crew("Moles"), new_drain("12 Mill Lane"))
+    for _ in 0..2 { _ = new_call(drain_id, crew_id, "2027-02-01T01:00:00Z") }
+    for body in [
+      rodded_at("2027-02-01T00:59:59Z"),
+      rodded_at("2027-03-02T00:00:00Z"),
+      `{"cause":"gremlins","method":"rodding"}`,
+    ] {
+      expect owner().post("/calls/1/visit", body).status() == 400
+    }
+
+    expect owner().post("/calls/1/visit", rodded_at("2027-02-01T01:00:00Z")).status() == 201
+    expect owner().post("/calls/2/visit", rodded_at("2027-02-01T02:00:00+01:00")).status() == 409
+
+    _ = owner().patch("/calls/2", `{"crew_id":null}`)
+    expect owner().post("/calls/2/visit", rodded).text_at("code") == "unassigned"
+  })
+}
+
+test "a call that has a visit can't be canceled, or moved to another crew, drain or time" {
+  with_server(() => {
+    _ = (new_crew("Moles"), new_crew("Owls"), new_drain("1 Mill Lane"), new_drain("2 Mill Lane"))
+    _ = owner().post("/calls/{new_call(1, 1, "2027-02-01T01:00:00Z")}/visit", rodded)
+    for body in [`{"crew_id":2}`, `{"drain_id":2}`, `{"received_at":"2027-01-01T00:00:00Z"}`] {
+      expect owner().patch("/calls/1", body).text_at("code") == "already_visited"
+    }
+
+    expect owner().delete("/calls/1").text_at("code") == "already_visited"
+    expect owner().patch("/calls/1", `{"problem":"Smell"}`).status() == 200
+  })
+}
+
+test "when two people record one call at once, it gets one visit" {
+  with_server(() => {
+    clients = [new_crew_member(new_crew("Moles")), owner()]
+    _ = new_call(new_drain("12 Mill Lane"), 1, "2027-02-01T01:00:00Z")
+    statuses = tasks.map_index(2, i => {
+      clients[i].post("/calls/1/visit", rodded_at("2027-02-01T0{i + 2}:00:00Z")).status()
+    })
+
+    expect statuses.sorted() == [201, 409] and owner().get("/visits").int_at("items.size") == 1
+  })
+}
+
+test "a call that's reassigned as its crew records a visit never ends up with two crews" {
+  with_server(() => {
+    (moles, _) = (new_crew_member(new_crew("Moles")), new_crew("Owls"))
+    _ = new_call(new_drain("12 Mill Lane"), 1, "2027-02-01T01:00:00Z")
+    statuses = tasks.map_index(2, i => {
+      if i == 0 { return moles.post("/calls/1/visit", rodded).status() }
+      owner().patch("/calls/1", `{"crew_id":2}`).status()
+    })
+
+    expect statuses == [201, 409] or statuses == [404, 200]
+  })
+}
