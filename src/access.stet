@@ -144,6 +144,9 @@ pub Visits is row_ids.Table {
   fn column() -> row_ids.Column { Visits.whole().ids_in("id") }
 }
 
+// Only the office may change a visit, or a crew could clear its own callbacks.
+pub fn visits(_: Office) -> sql.Writable<Visits, sql.Everyone> { Visits.rows() }
+
 // A crew sees only its own visits.
 pub fn visits_seen_by(user: User) -> sql.Rows<Visits> { visits_to_record(user).read_only() }
 

@@ -86,5 +86,14 @@ pub Migrations is db.Schema {
         create index visit_by_crew on visit (crew_id, id)
         """,
     ),
+    db.step(
+      "add_repair_decision",
+      """
+        alter table visit
+          add column repair_decision text,
+          add constraint decision_needs_advice
+            check (repair_decision is null or advised_repair is not null)
+        """,
+    ),
   ]
 }

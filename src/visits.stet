@@ -8,17 +8,19 @@ import server/http { Created }
 import server/row
 import server/row_ids { Id }
 import server/verbs { Verbs }
-import ./access { User, Visits }
+import ./access { Office, User, Visits }
 import ./calls { Call }
 import ./clock
 import ./history { GuaranteeDays }
 import ./input { Paging }
-import ./work { Cause, Method, Repair }
+import ./work { Cause, Decision, Method, Repair }
 
 pub fn add_routes(edit router: http.Router<Text>) {
   router.change("POST /calls/:id/visit", record_visit)
   router.query("GET /visits", list_visits)
   router.query("GET /visits/:id", show_visit)
+  router.change("PATCH /visits/:id", correct_visit)
+  router.change("DELETE /visits/:id", remove_visit)
 }
 
 // What the company promises for the visits that are recorded from now on.
@@ -34,6 +36,7 @@ pub data VisitRecord is Row {
   cause: Cause,
   method: Method,
   advised_repair: Repair?,
+  repair_decision: Decision?,
   notes: Text,
 }
 
@@ -88,4 +91,33 @@ fn record_visit(user: User, edit tx: Tx, id: Int, new: NewVisit) -> Created<Visi
       {new.cause}, {new.method}, {new.advised_repair}, {new.notes})
     returning *
     """)))
+}
+
+data Details is Json, Row {
+  visited_at: Moment,
+  cause: Cause,
+  method: Method,
+  advised_repair: Repair?,
+  repair_decision: Decision?,
+  notes: Notes,
+}
+
+data Editable is Row { id: Int, called_at: Moment, details: Details }
+
+// This is also how the office records the customer's decision.
+fn correct_visit(office: Office, edit tx: Tx, id: Int, patch: http.Patch<Details>) -> VisitRecord {
+  before = error.found(tx.find<Editable>(access.visits(office), id))
+  details = patch.applied_to(before.details)
+  check_time(details.visited_at, before.called_at, clock.now(edit tx))
+  if details.repair_decision is not none and details.advised_repair is none {
+    fail input.invalid("repair_decision", "needs an advised repair")
+  }
+
+  tx.save(access.visits(office), before, Editable { id, called_at: before.called_at, details })
+  row.required(tx.find<VisitRecord>(access.visits(office), id))
+}
+
+// Its call is then open again, so a visit that was put on the wrong drain or crew can be redone.
+fn remove_visit(office: Office, edit tx: Tx, id: Int) {
+  tx.must_change("delete from {access.visits(office)} where id = {id}")
 }

@@ -88,3 +88,44 @@ test "a call that's reassigned as its crew records a visit never ends up with tw
     expect statuses == [201, 409] or statuses == [404, 200]
   })
 }
+
+test "only the office says that a customer declined, and only if a repair was advised" {
+  with_server(() => {
+    (moles, dispatcher) = (new_crew_member(new_crew("Moles")), scenes.new_dispatcher())
+    _ = new_call(new_drain("12 Mill Lane"), 1, "2027-02-01T01:00:00Z")
+    self_excused = """
+      \{"cause":"roots","method":"jetting","advised_repair":"relining","repair_decision":"declined"}
+      """
+    expect moles.post("/calls/1/visit", self_excused).status() == 400
+    expect moles.post("/calls/1/visit", rodded).status() == 201
+
+    declined = `{"repair_decision":"declined"}`
+    expect dispatcher.patch("/visits/1", declined).text_at("field") == "repair_decision"
+    expect dispatcher.patch("/visits/1", `{"advised_repair":"relining"}`).status() == 200
+    expect moles.patch("/visits/1", declined).status() == 403
+    expect dispatcher.patch("/visits/1", declined).text_at("repair_decision") == "declined"
+    expect dispatcher.patch("/visits/1", `{"advised_repair":null}`).status() == 400
+  })
+}
+
+test "the office corrects a visit, or removes it and so reopens its call" {
+  with_server(() => {
+    moles = new_crew_member(new_crew("Moles"))
+    _ = new_call(new_drain("12 Mill Lane"), 1, "2027-02-01T01:00:00Z")
+    _ = moles.post("/calls/1/visit", rodded)
+    expect owner().patch("/visits/1", `{"cause":"silt"}`).text_at("cause") == "silt"
+    for body in [
+      rodded_at("2027-01-01T00:00:00Z"),
+      rodded_at("2028-01-01T00:00:00Z"),
+      `{"crew_id":1}`,
+      `{"guarantee_days":1}`,
+    ] {
+      expect owner().patch("/visits/1", body).status() == 400
+    }
+
+    expect moles.delete("/visits/1").status() == 403
+    expect owner().delete("/visits/1").status() == 204
+    expect owner().delete("/visits/1").status() == 404
+    expect moles.post("/calls/1/visit", rodded).status() == 201
+  })
+}

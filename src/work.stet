@@ -12,3 +12,7 @@ pub Method is Json, Row
 // Lasting work that a crew can advise, beyond clearing the blockage.
 pub type Repair = relining | excavation | descaling | root_removal | grease_trap | other
 pub Repair is Json, Row
+
+// The customer's answer to that advice.
+pub type Decision = accepted | declined
+pub Decision is Json, Row
