@@ -10,6 +10,8 @@ import server/row_ids
 import server/tables
 import server/verbs
 import ./calls { Call }
+import ./history
+import ./work { Decision }
 
 // ## Callers
 
@@ -154,4 +156,14 @@ pub fn visits_seen_by(user: User) -> sql.Rows<Visits> { visits_to_record(user).r
 pub fn visits_to_record(user: User) -> sql.Writable<Visits, sql.Everyone> {
   if user.staff is not none { return Visits.rows() }
   Visits.rows().restrict_to("crew_id = (select own.crew_id from {crew_of(user)} own)")
+}
+
+// Every crew's visits, since a verdict depends on them all. package.stet lets only
+// stored_histories.stet call this.
+pub fn every_visit() -> sql.Rows<history.Visit> {
+  """
+    select id, drain_id, crew_id, called_at, visited_at, guarantee_days, cause, method,
+      coalesce(repair_decision = {Decision.declined}, false) as is_repair_declined
+    from {Visits.rows()}
+    """
 }

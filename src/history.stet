@@ -37,6 +37,15 @@ pub type History { pub readonly visits: List<Visit> = [] }
 
 pub fn History.new() -> History { History {} }
 
+// The visits have to be to one drain, oldest first.
+pub fn History.of(visits: [Visit]) -> History {
+  claim result.visits == visits
+
+  var history = History()
+  for visit in visits { history.add(visit) }
+  history
+}
+
 pub fn History.add(edit self, visit: Visit) {
   require @visits.last() is not some(last)
     or (last.drain_id == visit.drain_id and last.visited_at < visit.visited_at)

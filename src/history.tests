@@ -1,7 +1,7 @@
-import ./samples { day, history_of, visit_on }
+import ./samples { day, visit_on }
 
 test "a callback is charged to the latest earlier visit alone" {
-  drain = history_of([visit_on(0), visit_on(5), visit_on(10)])
+  drain = History.of([visit_on(0), visit_on(5), visit_on(10)])
   expect drain.charged_to(0) is none and drain.charged_to(1) == 0 and drain.charged_to(2) == 1
   expect drain.callback(0) == 1 and drain.callback(1) == 2 and drain.callback(2) is none
 }
@@ -9,22 +9,22 @@ test "a callback is charged to the latest earlier visit alone" {
 test "a guarantee ends exactly 30 days after its visit" {
   last_moment = day(30) - 1us
   just_in = Visit { ..visit_on(30), called_at: last_moment, visited_at: last_moment }
-  expect history_of([visit_on(0), just_in]).charged_to(1) == 0
-  expect history_of([visit_on(0), visit_on(30)]).charged_to(1) is none
+  expect History.of([visit_on(0), just_in]).charged_to(1) == 0
+  expect History.of([visit_on(0), visit_on(30)]).charged_to(1) is none
 }
 
 test "a call on the last night is a callback, even if the crew comes later" {
   late = Visit { ..visit_on(31), called_at: day(30) - 1h }
-  expect history_of([visit_on(0), late]).charged_to(1) == 0
+  expect History.of([visit_on(0), late]).charged_to(1) == 0
 }
 
 test "a call from before a fix only counts if the crew returns within its guarantee" {
-  expect history_of([visit_on(1), Visit { ..visit_on(2), called_at: day(0) }]).charged_to(1) == 0
+  expect History.of([visit_on(1), Visit { ..visit_on(2), called_at: day(0) }]).charged_to(1) == 0
   stale = Visit { ..visit_on(90), called_at: day(0) }
-  expect history_of([visit_on(1), stale]).charged_to(1) is none
+  expect History.of([visit_on(1), stale]).charged_to(1) is none
 }
 
 test "an older visit with a longer guarantee isn't charged in place of the latest" {
   long = Visit { ..visit_on(0), guarantee_days: 365 }
-  expect history_of([long, visit_on(40), visit_on(100)]).charged_to(2) is none
+  expect History.of([long, visit_on(40), visit_on(100)]).charged_to(2) is none
 }

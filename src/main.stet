@@ -13,6 +13,7 @@ import ./accounts
 import ./calls
 import ./crews
 import ./database
+import ./episodes
 import ./history
 import ./properties
 import ./visits
@@ -23,6 +24,7 @@ fn add_routes(edit router: http.Router<Text>) {
   properties.add_routes(edit router)
   calls.add_routes(edit router)
   visits.add_routes(edit router)
+  episodes.add_routes(edit router)
   router.health("/healthz", () => true)
 }
 

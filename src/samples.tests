@@ -1,5 +1,5 @@
 // Visits for the tests of the rules.
-import ./history { History, Visit }
+import ./history { Visit }
 
 pub fn day(number: Int) -> Moment { Moment.epoch() + 24h * number }
 
@@ -16,10 +16,4 @@ pub fn visit_on(number: Int) -> Visit {
     method: :rodding,
     is_repair_declined: false,
   }
-}
-
-pub fn history_of(visits: [Visit]) -> History {
-  var result = History()
-  for visit in visits { result.add(visit) }
-  result
 }

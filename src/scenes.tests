@@ -51,3 +51,16 @@ pub fn new_call(drain_id: Int, crew_id: Int, received_at: Str) -> Int {
   body = json.object().put("drain_id", drain_id).put("crew_id", crew_id)
   owner().post("/calls", body.put("received_at", received_at).finish()).int_at("id")
 }
+
+// Logs a call at 01:00 on that date and its visit an hour later, and returns the visit's id.
+pub fn new_visit(
+  drain_id: Int,
+  crew_id: Int,
+  date: Str,
+  cause: Str = "grease",
+  method: Str = "rodding",
+) -> Int {
+  call_id = new_call(drain_id, crew_id, "{date}T01:00:00Z")
+  body = json.object().put("visited_at", "{date}T02:00:00Z").put("cause", cause)
+  owner().post("/calls/{call_id}/visit", body.put("method", method).finish()).int_at("id")
+}

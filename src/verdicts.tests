@@ -1,11 +1,11 @@
-import ./samples { day, history_of, visit_on }
+import ./samples { day, visit_on }
 
 fn outcomes(visits: [Visit], now: Moment) -> List<Outcome> {
-  judge(history_of(visits), now).map(verdict => verdict.outcome)
+  judge(History.of(visits), now).map(verdict => verdict.outcome)
 }
 
 test "a chain of callbacks is one episode, however long it runs" {
-  verdicts = judge(history_of([0, 20, 40, 60, 200, 210].map(on => visit_on(on))), day(999))
+  verdicts = judge(History.of([0, 20, 40, 60, 200, 210].map(on => visit_on(on))), day(999))
   expect verdicts.map(verdict => verdict.episode_id) == [0, 0, 0, 0, 200, 200]
   expect verdicts[1].callback_of == 0 and verdicts[1].called_back_by == 40
   expect verdicts[3].outcome == :lasted and verdicts[4].callback_of is none
@@ -28,7 +28,7 @@ test "a declined repair excuses its own visit and no other" {
   expect outcomes(visits, day(99)) == [:called_back, :excused, :called_back, :lasted]
 
   // The callback is still linked to the excused visit, and isn't passed back to the one before.
-  expect judge(history_of(visits), day(99))[2].callback_of == 5
+  expect judge(History.of(visits), day(99))[2].callback_of == 5
 }
 
 test "a declined repair earns no credit if the fix lasts" {

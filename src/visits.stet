@@ -11,6 +11,7 @@ import server/verbs { Verbs }
 import ./access { Office, User, Visits }
 import ./calls { Call }
 import ./clock
+import ./episodes { JudgedVisit }
 import ./history { GuaranteeDays }
 import ./input { Paging }
 import ./work { Cause, Decision, Method, Repair }
@@ -44,15 +45,17 @@ pub VisitRecord is Json { writes_null = true }
 
 data Filter is http.Query { drain_id: Int?, crew_id: Int? }
 
-fn list_visits(user: User, edit tx: Tx, filter: Filter, paging: Paging) -> Page<VisitRecord> {
+fn list_visits(user: User, edit tx: Tx, filter: Filter, paging: Paging) -> Page<JudgedVisit> {
   var rows = access.visits_seen_by(user)
   if filter.drain_id is some(id) { rows = rows.where("drain_id = {id}") }
   if filter.crew_id is some(id) { rows = rows.where("crew_id = {id}") }
-  tx.page<VisitRecord>(rows, "id desc", paging.page())
+  page = tx.page<VisitRecord>(rows, "id desc", paging.page())
+  Page { items: episodes.with_verdicts(edit tx, page.items), next: page.next }
 }
 
-fn show_visit(user: User, edit tx: Tx, id: Int) -> VisitRecord {
-  error.found(tx.find<VisitRecord>(access.visits_seen_by(user), id))
+fn show_visit(user: User, edit tx: Tx, id: Int) -> JudgedVisit {
+  record = error.found(tx.find<VisitRecord>(access.visits_seen_by(user), id))
+  episodes.with_verdict(edit tx, record)
 }
 
 type Notes = Text where it.char_count() <= 2000
@@ -71,7 +74,7 @@ fn check_time(visited_at: Moment, called_at: Moment, now: Moment) {
 }
 
 // The visit is the assigned crew's, even if the office enters it.
-fn record_visit(user: User, edit tx: Tx, id: Int, new: NewVisit) -> Created<VisitRecord> {
+fn record_visit(user: User, edit tx: Tx, id: Int, new: NewVisit) -> Created<JudgedVisit> {
   call = error.found(tx.find<Call>(access.calls_seen_by(user), id))
   crew_id = call.crew_id else fail error.conflict("That call has no crew yet.", code: "unassigned")
   if call.visit_id is not none { fail calls.already_visited() }
@@ -82,7 +85,7 @@ fn record_visit(user: User, edit tx: Tx, id: Int, new: NewVisit) -> Created<Visi
 
   // A unique key refuses a second visit to the drain at the same moment, with a 409.
   guarantee_days = settings.Given<Terms>.get().guarantee_days
-  Created(row.required(tx.execute_one<VisitRecord>("""
+  record = row.required(tx.execute_one<VisitRecord>("""
     insert into {access.visits_to_record(user)} (
       call_id, drain_id, crew_id, called_at, visited_at, guarantee_days,
       cause, method, advised_repair, notes)
@@ -90,7 +93,8 @@ fn record_visit(user: User, edit tx: Tx, id: Int, new: NewVisit) -> Created<Visi
       {id}, {call.drain_id}, {crew_id}, {call.received_at}, {visited_at}, {guarantee_days},
       {new.cause}, {new.method}, {new.advised_repair}, {new.notes})
     returning *
-    """)))
+    """))
+  Created(episodes.with_verdict(edit tx, record))
 }
 
 data Details is Json, Row {
@@ -105,7 +109,7 @@ data Details is Json, Row {
 data Editable is Row { id: Int, called_at: Moment, details: Details }
 
 // This is also how the office records the customer's decision.
-fn correct_visit(office: Office, edit tx: Tx, id: Int, patch: http.Patch<Details>) -> VisitRecord {
+fn correct_visit(office: Office, edit tx: Tx, id: Int, patch: http.Patch<Details>) -> JudgedVisit {
   before = error.found(tx.find<Editable>(access.visits(office), id))
   details = patch.applied_to(before.details)
   check_time(details.visited_at, before.called_at, clock.now(edit tx))
@@ -114,7 +118,7 @@ fn correct_visit(office: Office, edit tx: Tx, id: Int, patch: http.Patch<Details
   }
 
   tx.save(access.visits(office), before, Editable { id, called_at: before.called_at, details })
-  row.required(tx.find<VisitRecord>(access.visits(office), id))
+  episodes.with_verdict(edit tx, row.required(tx.find<VisitRecord>(access.visits(office), id)))
 }
 
 // Its call is then open again, so a visit that was put on the wrong drain or crew can be redone.

@@ -1,0 +1,85 @@
+import keys
+import tasks
+import server/scenarios { day, kill, start, wait }
+import ./scenes { new_crew, new_crew_member, new_drain, new_visit, owner, with_server }
+
+with scenarios, Keys, keys.KeyChecks = scenes.test_keys()
+
+fn charged_to(id: Int) -> Text { owner().get("/visits/{id}").json_at("verdict.callback_of") }
+fn outcome(id: Int) -> Text { owner().get("/visits/{id}").text_at("verdict.outcome") }
+
+test "a drain's visits are linked into episodes, apart from the next drain's" {
+  with_server(() => {
+    (crew, drain) = (new_crew("Moles"), new_drain("12 Mill Lane"))
+    expect owner().get("/drains/{drain}/episodes").body == `{"items":[]}`
+    other = new_visit(new_drain("14 Mill Lane"), crew, "2026-06-05")
+    ids = ["2026-06-01", "2026-06-20", "2026-07-10", "2026-12-01"].map(
+      on => new_visit(drain, crew, on)
+    )
+
+    listed = owner().get("/drains/{drain}/episodes")
+    expect listed.int_at("items.size") == 2
+    expect listed.int_at("items.0.id") == ids[0] and listed.int_at("items.0.callbacks") == 2
+    expect listed.int_at("items.0.visits.2.verdict.callback_of") == ids[1]
+    expect listed.int_at("items.1.id") == ids[3] and listed.int_at("items.1.callbacks") == 0
+    expect outcome(other) == "lasted"
+    expect owner().get("/drains/9/episodes").status() == 404
+  })
+}
+
+test "a callback moves when a visit is entered late, corrected or removed" {
+  with_server(() => {
+    (crew, drain) = (new_crew("Moles"), new_drain("12 Mill Lane"))
+    (first, last) = (new_visit(drain, crew, "2026-06-01"), new_visit(drain, crew, "2026-06-20"))
+    expect charged_to(last) == "{first}"
+
+    late = new_visit(drain, crew, "2026-06-10")
+    expect charged_to(last) == "{late}" and charged_to(late) == "{first}"
+
+    _ = owner().patch("/visits/{late}", `{"visited_at":"2026-06-25T02:00:00Z"}`)
+    expect charged_to(last) == "{first}" and charged_to(late) == "{last}"
+
+    _ = owner().delete("/visits/{last}")
+    expect charged_to(late) == "{first}"
+  })
+}
+
+test "visits that are entered at once are each charged to the one before" {
+  with_server(() => {
+    (crew, drain) = (new_crew("Moles"), new_drain("12 Mill Lane"))
+    ids = tasks.map_index(4, i => new_visit(drain, crew, "2026-06-1{i}"))
+    expect ids.map(id => charged_to(id)) == ["null", "{ids[0]}", "{ids[1]}", "{ids[2]}"]
+  })
+}
+
+test "a crew sees that another crew was called back to its fix, until the repair is declined" {
+  with_server(() => {
+    (moles, drain) = (new_crew_member(new_crew("Moles")), new_drain("12 Mill Lane"))
+    fix = new_visit(drain, 1, "2026-06-01")
+    _ = new_visit(drain, new_crew("Owls"), "2026-06-02")
+    expect moles.get("/visits").text_at("items.0.verdict.outcome") == "called_back"
+    expect moles.get("/drains/{drain}/episodes").status() == 403
+
+    _ = owner().patch("/visits/{fix}", `{"advised_repair":"relining"}`)
+    expect outcome(fix) == "called_back"
+    for (decision, expected) in [("accepted", "called_back"), ("declined", "excused")] {
+      body = json.object().put("repair_decision", decision).finish()
+      expect owner().patch("/visits/{fix}", body).text_at("verdict.outcome") == expected
+    }
+  })
+}
+
+test "a visit keeps the guarantee that it was given, which runs out as time passes" {
+  with_server(() => {
+    crew = new_crew("Moles")
+    before = new_visit(new_drain("12 Mill Lane"), crew, "2027-02-28")
+    start(["GUARANTEE_DAYS=90"])
+    after = new_visit(new_drain("14 Mill Lane"), crew, "2027-02-28")
+    expect outcome(before) == "in_guarantee"
+
+    kill()
+    wait(day * 30)
+    start([])
+    expect outcome(before) == "lasted" and outcome(after) == "in_guarantee"
+  })
+}
