@@ -4,3 +4,6 @@ import server/row
 
 // It's the same throughout a transaction.
 pub fn now(edit tx: Tx) -> Moment { row.required(tx.one<Moment>("select now()")) }
+
+// A report reads its rows in a snapshot of its own, and so has no transaction to ask.
+pub fn now_for_report() -> Moment { row.required(db.one<Moment>("select now()")) }

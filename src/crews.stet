@@ -37,3 +37,9 @@ pub fn check_exists(edit tx: Tx, crew_id: Int?) {
     fail input.invalid("crew_id", "isn't a crew")
   }
 }
+
+// No crew is ever deleted, so this has the crew of every visit that was read before it.
+pub fn names_by_id() -> Map<Int, Text> {
+  all_crews = db.all<Crew>("select * from {access.crews()} order by id")
+  Map.of(all_crews, crew => (crew.id.value, crew.name))
+}

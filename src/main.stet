@@ -16,6 +16,7 @@ import ./database
 import ./episodes
 import ./history
 import ./properties
+import ./rates
 import ./visits
 
 fn add_routes(edit router: http.Router<Text>) {
@@ -25,6 +26,7 @@ fn add_routes(edit router: http.Router<Text>) {
   calls.add_routes(edit router)
   visits.add_routes(edit router)
   episodes.add_routes(edit router)
+  rates.add_routes(edit router)
   router.health("/healthz", () => true)
 }
 

@@ -1,7 +1,7 @@
 // Reads drains' histories from the database. A history is always read whole, whoever is asking and
 // whatever period they ask about, since any visit that was left out would move a callback.
 import server/db { Tx }
-import ./access
+import ./access { Owner }
 import ./history { History, Visit }
 
 // Leaves out a drain that has no visits.
@@ -12,4 +12,25 @@ pub fn of_drains(edit tx: Tx, drain_ids: [Int]) -> List<History> {
     """)
 
   visits.chunks_by(visit => visit.drain_id).map(run => History.of(run))
+}
+
+// Calls `f` with every drain that has a visit, as they all were at one moment. Only one drain is in
+// memory at a time, so there can be any number of them.
+pub fn each_drain(_: Owner, f: fn(History)) {
+  var drain = History()
+  db.each_batch<Visit>(
+    "select * from {access.every_visit()} fact order by drain_id, visited_at",
+    batch => {
+      for visit in batch {
+        if drain.visits.last() is some(last) and last.drain_id != visit.drain_id {
+          f(drain)
+          drain = History()
+        }
+
+        drain.add(visit)
+      }
+    },
+  )
+
+  if not drain.visits.is_empty() { f(drain) }
 }

@@ -1,10 +1,11 @@
 // Counts visits by how they turned out.
+import json { Json }
 import ./history { History, Visit }
 import ./verdicts { Outcome }
 
 pub type Rate = Decimal(4)
 
-pub data Counts {
+pub data Counts is Json {
   in_guarantee: Size = 0,
   excused: Size = 0,
   lasted: Size = 0,
@@ -49,6 +50,7 @@ pub fn Counts.lasting_rate(self) -> Rate? {
 pub type Tally<K: Key + Copy + Owned> { groups: Map<K, Counts> = Map() }
 
 pub fn Tally.new<K>() -> Tally<K> { Tally {} }
+pub fn Tally.has(self, group: K) -> Bool { @groups.has(group) }
 pub fn Tally.get(self, group: K) -> Counts { @groups.get(group) else Counts {} }
 
 // Counts each of the drain's visits in the group that `group_of` gives it. A visit that has none
