@@ -1,0 +1,31 @@
+fn caseload(cause: Cause, own: (Size, Size), company: (Size, Size)) -> Caseload {
+  Caseload {
+    cause,
+    own: Counts { lasted: own.0, called_back: own.1 },
+    company: Counts { lasted: company.0, called_back: company.1 },
+  }
+}
+
+// One crew has 34 callbacks in 100 visits and the other 24, yet the first is better on both causes.
+test "a crew with harder work can have more callbacks and still compare better" {
+  roots = (54, 46)
+  grease = (88, 12)
+  hard = standing([caseload(:roots, (47, 33), roots), caseload(:grease, (19, 1), grease)])
+  easy = standing([caseload(:roots, (7, 13), roots), caseload(:grease, (69, 11), grease)])
+  expect hard == Standing { actual: 34, expected: 39.2 } and hard.ratio() == 0.87
+  expect easy == Standing { actual: 24, expected: 18.8 } and easy.ratio() == 1.28
+}
+
+test "a crew that's alone on a cause is as expected" {
+  expect standing([caseload(:roots, (2, 1), (2, 1))]).ratio() == 1.00
+}
+
+test "there's no ratio if no callback was expected" {
+  expect standing([]).ratio() is none
+  expect standing([caseload(:silt, (5, 0), (9, 0)), caseload(:wipes, (0, 0), (0, 0))]).ratio()
+    is none
+}
+
+test "a crew with a callback has a ratio, however rare callbacks are" {
+  expect standing([caseload(:silt, (0, 1), (9_999_999, 1))]).ratio() == 10_000
+}
