@@ -11,6 +11,7 @@ import server/http
 import ./access
 import ./accounts
 import ./calls
+import ./comparison
 import ./crews
 import ./database
 import ./episodes
@@ -27,6 +28,7 @@ fn add_routes(edit router: http.Router<Text>) {
   visits.add_routes(edit router)
   episodes.add_routes(edit router)
   rates.add_routes(edit router)
+  comparison.add_routes(edit router)
   router.health("/healthz", () => true)
 }
 
