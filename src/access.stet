@@ -10,6 +10,7 @@ import server/row_ids
 import server/tables
 import server/verbs
 import ./calls { Call }
+import ./chronic { Site }
 import ./history
 import ./work { Decision }
 
@@ -103,6 +104,13 @@ pub Drains is row_ids.Table {
 
 pub fn properties(_: Office) -> sql.Writable<Properties, sql.Everyone> { Properties.rows() }
 pub fn drains(_: Office) -> sql.Writable<Drains, sql.Everyone> { Drains.rows() }
+
+pub fn sites(_: Owner) -> sql.Rows<Site> {
+  """
+    select drain.id as drain_id, drain.property_id, property.address, drain.label as drain_label
+    from {Drains.rows()} join {Properties.rows()} on property.id = drain.property_id
+    """
+}
 
 // ## Calls
 

@@ -11,6 +11,7 @@ import server/http
 import ./access
 import ./accounts
 import ./calls
+import ./chronic
 import ./comparison
 import ./crews
 import ./database
@@ -29,6 +30,7 @@ fn add_routes(edit router: http.Router<Text>) {
   episodes.add_routes(edit router)
   rates.add_routes(edit router)
   comparison.add_routes(edit router)
+  chronic.add_routes(edit router)
   router.health("/healthz", () => true)
 }
 

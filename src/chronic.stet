@@ -1,0 +1,113 @@
+// The ranked list of chronically blocked drains. It's about pipes and not blame, so it counts every
+// visit, even one that's excused or still in guarantee.
+import format { Flat }
+import json { Json }
+import sql { Row }
+import server/db
+import server/http
+import server/verbs { Verbs }
+import ./access { Owner }
+import ./clock
+import ./history { History, Visit }
+import ./period { Period }
+import ./stored_histories
+import ./work { Cause }
+
+pub fn add_routes(edit router: http.Router<Text>) {
+  router.read("GET /reports/chronic-drains", report)
+}
+
+// What one drain needed in a period.
+data Trouble is Json {
+  drain_id: Int,
+  visits: Int,
+  callbacks: Int,
+  declined_repairs: Int,
+  main_cause: Cause,
+  last_visited_at: Moment,
+}
+
+// Returns none if the drain had no visit in the period.
+fn trouble(drain: History, period: Period) -> Trouble? {
+  var visits = List<Visit>(), callbacks = 0
+  for at, visit in drain.visits {
+    if not period.has(visit.visited_at) { continue }
+    visits.push(visit)
+    if drain.charged_to(at) is not none { callbacks += 1 }
+  }
+
+  last = try visits.last()
+
+  Trouble {
+    drain_id: last.drain_id,
+    visits: visits.size,
+    callbacks,
+    declined_repairs: visits.count(visit => visit.is_repair_declined),
+    main_cause: main_cause(visits),
+    last_visited_at: last.visited_at,
+  }
+}
+
+// Returns the commonest cause. In a tie, it's the one that was seen most recently.
+fn main_cause(visits: [Visit]) -> Cause {
+  Cause.all.max_by(cause => {
+    last_seen = visits.find_last_where(visit => visit.cause == cause) else -1
+    (visits.count(visit => visit.cause == cause), last_seen)
+  }) else panic("there's at least one cause")
+}
+
+// The most visits come first, then the most callbacks, then the latest visit.
+fn rank(edit troubles: List<Trouble>) {
+  troubles.sort_by(
+    each => (-each.visits, -each.callbacks, -each.last_visited_at.micros(), each.drain_id)
+  )
+}
+
+type Positive = Int where it >= 1
+type PageSize = Int where 1 <= it <= 1000
+data Wanted is http.Query { min_visits: Positive = 3, limit: PageSize = 100, offset: Size = 0 }
+
+pub data Site is Row { drain_id: Int, property_id: Int, address: Text, drain_label: Text }
+
+data Line is Json {
+  rank: Int,
+  property_id: Int,
+  address: Text,
+  drain_label: Text,
+  trouble: Flat<Trouble>,
+}
+
+data Report is Json { period: Period, total: Int, drains: List<Line> }
+
+fn report(owner: Owner, asked: Period, wanted: Wanted) -> Report {
+  asked.check()
+  year_before = (asked.until else clock.now_for_report()) - 24h * 365
+  period = Period { from: asked.from else year_before, until: asked.until }
+
+  var troubles = List<Trouble>()
+  stored_histories.each_drain(owner, drain => {
+    if trouble(drain, period) is some(found) and found.visits >= wanted.min_visits {
+      troubles.push(found)
+    }
+  })
+
+  rank(edit troubles)
+  shown = troubles[min(wanted.offset, troubles.size)..].first_items(wanted.limit)
+  ids = shown.map(each => each.drain_id)
+  sites = db.all<Site>("select * from {access.sites(owner)} site where drain_id = any({ids})")
+
+  var drains = List<Line>()
+  for at, each in shown {
+    site = sites.first_where(site => site.drain_id == each.drain_id)
+      else panic("no drain is ever deleted")
+    drains.push(Line {
+      rank: wanted.offset + at + 1,
+      property_id: site.property_id,
+      address: site.address,
+      drain_label: site.drain_label,
+      trouble: Flat(each),
+    })
+  }
+
+  Report { period, total: troubles.size, drains }
+}

@@ -1,0 +1,56 @@
+import keys
+import server/scenarios
+import ./samples { day, visit_on }
+import ./scenes { new_crew, new_dispatcher, new_drain, new_visit, owner, with_server }
+
+test "a drain's trouble counts a callback whose fix was before the period" {
+  drain = History.of([
+    Visit { ..visit_on(0), cause: :silt },
+    Visit { ..visit_on(20), cause: :silt, is_repair_declined: true },
+    Visit { ..visit_on(90), cause: :roots },
+  ])
+
+  expect trouble(drain, Period { from: day(10), until: none }) == Trouble {
+    drain_id: 1,
+    visits: 2,
+    callbacks: 1,
+    declined_repairs: 1,
+    main_cause: :roots,
+    last_visited_at: day(90),
+  }
+
+  expect trouble(drain, Period { from: none, until: none })?.main_cause == :silt
+  expect trouble(drain, Period { from: day(91), until: none }) is none
+}
+
+fn ranked(query: Str) -> List<Text> {
+  listed = owner().get("/reports/chronic-drains?{query}")
+  List.filled_by(listed.int_at("drains.size"), at => listed.text_at("drains.{at}.address"))
+}
+
+test "drains with three visits in the last year are ranked by visits, callbacks and recency"
+    with scenarios, Keys, keys.KeyChecks = scenes.test_keys() {
+  with_server(() => {
+    crew = new_crew("Moles")
+    for (address, dates) in [
+      ("Older", ["2026-04-01", "2026-06-01", "2026-08-01"]),
+      ("Newer", ["2026-04-01", "2026-06-01", "2027-02-28"]),
+      ("Repeats", ["2026-04-01", "2026-04-02", "2026-04-03"]),
+      ("Most", ["2026-04-01", "2026-06-01", "2026-08-01", "2026-10-01"]),
+      ("Mended", ["2026-01-01", "2026-02-01", "2026-04-01"]),
+    ] {
+      drain = new_drain(address)
+      for date in dates { _ = new_visit(drain, crew, date) }
+    }
+
+    expect ranked("") == ["Most", "Repeats", "Newer", "Older"]
+    expect ranked("min_visits=4") == ["Most"]
+    expect ranked("until=2026-05-01T00:00:00Z") == ["Repeats", "Mended"]
+    expect ranked("offset=9").is_empty() and ranked("until=0000-01-01T00:00:00Z").is_empty()
+
+    page = owner().get("/reports/chronic-drains?offset=1&limit=1")
+    expect page.int_at("total") == 4 and page.int_at("drains.size") == 1
+    expect page.int_at("drains.0.rank") == 2 and page.int_at("drains.0.callbacks") == 2
+    expect new_dispatcher().get("/reports/chronic-drains").status() == 403
+  })
+}
