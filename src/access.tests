@@ -1,0 +1,58 @@
+// These find each route by themselves, including any that's added later.
+import keys
+import server/access_test { Customer }
+import server/request_search
+import server/scenarios
+import server/test_db
+import ./scenes { new_crew, new_crew_member, new_dispatcher, new_drain, owner, with_server }
+
+with scenarios, Keys, keys.KeyChecks = scenes.test_keys()
+
+// Crews are who the server keeps apart. Each has two visits and an open call.
+fn set_up_crew(name: Str) -> Customer {
+  (crew_id, drain_id) = (new_crew(name), new_drain("{name} Street"))
+  (member, dispatcher) = (new_crew_member(crew_id), new_dispatcher())
+  call_ids = [1, 2, 3].map(on => scenes.new_call(drain_id, crew_id, "2027-01-0{on}T01:00:00Z"))
+  for at in 0..2 {
+    body = json.object()
+      .put("visited_at", "2027-01-0{at + 1}T02:00:00Z")
+      .put("cause", "roots")
+      .put("method", "jetting")
+      .put("advised_repair", "relining")
+      .put("notes", "Found by {name}")
+    _ = member.post("/calls/{call_ids[at]}/visit", body.finish())
+  }
+
+  // The test can't make these requests up by itself.
+  _ = member.get("/visits?after={member.get("/visits?limit=1").text_at("next")}")
+  _ = new_crew("{name} reserve")
+  _ = member.get("/crews?after={member.get("/crews?limit=1").text_at("next")}")
+  _ = owner().post("/accounts", `{"name":"Partner","role":"owner"}`)
+
+  Customer {
+    people: [member],
+    staff: [owner(), dispatcher],
+    staff_only: [
+      "/accounts/*",
+      "/properties/*",
+      "/drains/*",
+      "/reports/*",
+      "POST /crews",
+      "POST /calls",
+      "PATCH DELETE /calls/:id",
+      "PATCH DELETE /visits/:id",
+    ],
+    refused: [(dispatcher, "/accounts/*"), (dispatcher, "/reports/*")],
+    never_changes: [([member], "select * from call")],
+  }
+}
+
+test "each route keeps crews apart, and keeps them out of the office's work" {
+  set_time_limit(5m)
+  access_test.run(with_server, set_up_crew, [:shared("GET /crews")], read_rows: test_db.rows)
+}
+
+test "no generated request panics or gets a 500" (seed: request_search.Seed) {
+  set_time_limit(5m)
+  request_search.run(with_server, seed, set_up_crew)
+}
