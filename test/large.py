@@ -1,0 +1,117 @@
+#!/usr/bin/env python3
+"""Runs the built server on a large history, and checks its reports against SQL that's written
+another way. The reports read visits in batches, which only a large table exercises."""
+import json
+import os
+import subprocess
+import time
+import urllib.request
+
+VISITS = int(os.environ.get("VISITS", 100_000))
+WORST_DRAIN_VISITS = VISITS // 20
+DRAINS = VISITS // 10
+TOKEN = "the owner's token for this script"
+
+
+def sql(statement):
+    command = ["psql", os.environ["DATABASE_URL"], "-XAtq", "-v", "ON_ERROR_STOP=1", "-c", statement]
+    return [line.split("|") for line in subprocess.check_output(command, text=True).splitlines()]
+
+
+def call(method, path, body=None):
+    request = urllib.request.Request(
+        os.environ["URL"] + path,
+        method=method,
+        data=None if body is None else json.dumps(body).encode(),
+        headers={"authorization": f"Bearer {TOKEN}", "content-type": "application/json"},
+    )
+    began = time.monotonic()
+    with urllib.request.urlopen(request, timeout=60) as reply:
+        text = reply.read()
+    print(f"{method} {path}: {len(text)} bytes in {time.monotonic() - began:.2f} s")
+    return json.loads(text) if path != "/healthz" else None
+
+
+def wait_until_up():
+    for _ in range(300):
+        try:
+            return call("GET", "/healthz")
+        except OSError:
+            time.sleep(0.1)
+    raise SystemExit("the server didn't start")
+
+
+def fill():
+    # The calls are spread over three years in a scrambled order, and no two share a moment. None is
+    # within a day of 30 days ago, so no guarantee ends while the script runs.
+    sql(f"""
+        select setseed(0.5);
+        insert into crew (name, name_key) select n, n from generate_series(1, 40) n;
+        insert into property (address, address_key) select n, n from generate_series(1, {DRAINS}) n;
+        insert into drain (property_id, label, label_key) select id, 'Main', 'main' from property;
+        insert into call (drain_id, received_at, problem, crew_id)
+          select case when n <= {WORST_DRAIN_VISITS} then 1 else 1 + floor(random() * {DRAINS}) end,
+            now() - interval '24 hours' * (case when days between 29 and 32 then 40 else days end)
+              - interval '1 microsecond' * n,
+            '', 1 + n % 40
+          from (select n, 1 + floor(random() * 1095) as days from generate_series(1, {VISITS}) n) drawn;
+        insert into visit (call_id, drain_id, crew_id, called_at, visited_at, guarantee_days,
+            cause, method, advised_repair, repair_decision, notes)
+          select id, drain_id, crew_id, received_at, received_at + interval '1 hour', 30,
+            (array['grease', 'roots', 'wipes'])[1 + id % 3], 'jetting', 'relining',
+            case when id % 11 = 0 then 'declined' end, ''
+          from call;
+        analyze crew, property, drain, call, visit""")
+
+
+def check_reports():
+    wanted = sql("""
+        with judged as (
+          select *, coalesce(
+            lead(called_at) over by_drain < visited_at + interval '720 hours', false)::int as failed
+          from visit window by_drain as (partition by drain_id order by visited_at)),
+        rated as (
+          select *, avg(failed) over (partition by cause) as chance from judged
+          where visited_at + interval '720 hours' <= now() and repair_decision is null)
+        select crew_id, count(*), sum(failed), sum(chance) from rated group by crew_id""")
+    ranking = {line["crew_id"]: line for line in call("GET", "/reports/crews")["crews"]}
+    rates = call("GET", "/reports/rates")
+    by_crew = {line["crew_id"]: line for line in rates["by_crew"]}
+    assert rates["overall"]["visits"] == VISITS and len(wanted) == len(ranking) == 40
+    for crew_id, rated, actual, expected in wanted:
+        line = ranking[int(crew_id)]
+        assert (line["rated"], line["actual"]) == (int(rated), int(actual)), line
+        assert -1e-6 < line["expected"] - float(expected) < 0.0003, line  # 3 causes, rounded up
+        assert by_crew[int(crew_id)]["called_back"] == int(actual)
+
+    chronic = call("GET", "/reports/chronic-drains?from=2000-01-01T00:00:00Z&limit=1000")
+    counts = sql("select count(*) from visit group by drain_id having count(*) >= 3 order by 1 desc")
+    assert chronic["total"] == len(counts) and chronic["drains"][0]["drain_id"] == 1
+    assert [line["visits"] for line in chronic["drains"]] == [int(n) for [n] in counts[:1000]]
+
+
+def check_worst_drain():
+    [[count]] = sql("select count(*) from visit where drain_id = 1")
+    episodes = call("GET", "/drains/1/episodes")["items"]
+    assert sum(len(episode["visits"]) for episode in episodes) == int(count)
+
+    # The texts are as long as they may be, in characters of four bytes.
+    logged = call("POST", "/calls", {"drain_id": 1, "crew_id": 1, "problem": "🚽" * 2000})
+    work = {"cause": "roots", "method": "jetting", "notes": "🚽" * 2000}
+    visit = call("POST", f"/calls/{logged['id']}/visit", work)
+    assert visit["verdict"]["callback_of"] == episodes[-1]["visits"][-1]["id"]
+    call("PUT", "/properties/1", {"address": "🚽" * 200})
+    assert len(call("GET", "/visits")["items"]) == 100
+    assert call("GET", "/calls?is_open=true")["items"] == []
+    assert len(call("GET", "/properties?address=99")["items"]) == 100
+
+
+server = subprocess.Popen([os.environ["PROGRAM"]], env={**os.environ, "OWNER_TOKEN": TOKEN})
+try:
+    wait_until_up()
+    fill()
+    check_reports()
+    check_worst_drain()
+finally:
+    server.terminate()
+    server.wait()
