@@ -21,5 +21,33 @@
 4. Every visit is in exactly one episode, and is counted once in a report.
 5. A crew isn't marked down for being sent to harder blockages. It's only compared with how the
    company did on the same causes.
-6. A crew can't improve its own figures: it records only its own calls, and can't change a record or
+6. A crew can't rewrite its own figures: it records only its own calls, and can't change a record or
    say that a customer declined. Only the owner sees the reports.
+
+## Other rules
+- A guarantee starts at its visit's time, and is over at the very moment that it ends.
+- A call isn't a callback until its visit is recorded. So a late entry or a correction can change the
+  report for a past period.
+- A visit that's both in guarantee and declined shows as `in_guarantee` until the guarantee ends.
+- Advice that was accepted, or has no answer yet, excuses nothing. Correcting the advised repair keeps
+  the customer's decision, unless the correction changes that too.
+- A call has at most one visit, which is the assigned crew's. A second trip needs a second call.
+- A call or a visit can't be in the future, and a visit can't be before its call. Two visits to one
+  drain at the same moment are taken for a double entry, and the second gets 409.
+- Once a call has a visit, only its `problem` can change. To move it to another drain or crew, remove
+  the visit, correct the call, and record the visit again. It then gets today's guarantee length.
+- Crews' names, addresses, and the drain labels at one property are unique, ignoring case and spacing.
+  They have up to 200 characters, and a call's problem and a visit's notes have up to 2,000.
+- Accounts, crews, properties and drains are never deleted. OWNER_TOKEN is only revoked by changing it.
+- Calls and visits are listed with the last one entered first.
+- A report's period goes by the visit's time, includes `from` and leaves out `until`. A visit in the
+  period is still charged with a callback that came after it.
+- The rates report leaves out a crew, a cause or a method with no visits. A rate is null if nothing is
+  rated, and a ratio is null if no callbacks were expected.
+- The company's rate for a cause includes the crew's own visits, and is for the same period. Expected
+  callbacks are rounded up to 0.0001 for each cause.
+- Crews are ranked by ratio, to two places, and then by most rated visits. Those with no ratio are last.
+- Chronic drains are ranked by visits, then callbacks, then the latest visit. Excused visits and those
+  in guarantee count. With no `from`, the period is the 365 days before `until`, or before now. It
+  lists 100 drains unless `limit` says otherwise, up to 1,000.
+- A drain's main cause is its commonest in the period, and in a tie the most recent.

@@ -2,3 +2,90 @@
 
 An HTTP service on Postgres that decides which emergency drain visits were repeats of a failed fix,
 and compares crews fairly given the kinds of blockage they faced.
+
+A visit is a **callback** if it, or its call, came during the guarantee of the latest earlier visit
+to that drain, and it's charged to that visit. A chain of callbacks is an **episode**. Each visit has
+one outcome, and only the last two count toward a rate:
+
+| Outcome | Meaning |
+|-|-|
+| `in_guarantee` | Its guarantee is still running |
+| `excused` | The customer declined the repair that the crew advised |
+| `called_back` | A callback is charged to it |
+| `lasted` | None is |
+
+A crew's **expected** callbacks are its rated visits for each cause, times the whole company's
+callback rate for that cause. A `ratio` of actual to expected under 1 is better than the company.
+Look at `rated` too, since a ratio from a few visits says little. NOTES.md has the finer rules.
+
+## Running it
+Build it with `stet build`, and give it an empty database on Postgres 14 or later.
+
+    export OWNER_TOKEN=$(openssl rand -hex 16)
+    DATABASE_URL=postgres://user:password@localhost/drains tmp/main
+
+To try it on a development database, run `kit/bin/with-database tmp/main` instead. The other
+settings are GUARANTEE_DAYS (30), HOST (127.0.0.1), PORT (8080) and HOSTS, the names it answers to.
+Then, in a shell with the same OWNER_TOKEN:
+
+    api() { path=$1; shift; curl -s "127.0.0.1:8080$path" -H "Authorization: Bearer $OWNER_TOKEN" "$@"; echo; }
+    api /crews --json '{"name": "Night Owls"}'
+    api /properties --json '{"address": "12 Mill Lane"}'
+    api /properties/1/drains --json '{"label": "Kitchen to main"}'
+    api /calls --json '{"drain_id": 1, "crew_id": 1, "received_at": "2026-06-01T01:00:00Z"}'
+    api /calls/1/visit --json '{"visited_at": "2026-06-01T02:00:00Z", "cause": "roots", "method": "rodding"}'
+    api /calls --json '{"drain_id": 1, "crew_id": 1, "received_at": "2026-06-09T23:00:00Z"}'
+    api /calls/2/visit --json '{"visited_at": "2026-06-10T00:30:00Z", "cause": "roots", "method": "root_cutting"}'
+    api /reports/rates      # One fix of two lasted, so the lasting_rate is 0.5000.
+
+## Routes
+Each takes a bearer token. OWNER_TOKEN is the first owner's, and the *office* is a dispatcher or an
+owner. Bodies are JSON, a field in brackets is optional, and a time is RFC 3339 and defaults to now.
+
+| Route | Who | Takes |
+|-|-|-|
+| `POST /accounts`, `GET /accounts` | Owner | `name`, `role` (`crew`, `dispatcher` or `owner`), and `crew_id` for a crew |
+| `POST`, `DELETE /accounts/:id/token` | Owner | Nothing. It issues a token in place of the last, or revokes it |
+| `POST /crews` | Owner | `name` |
+| `GET /crews` | All | |
+| `POST /properties`, `PUT /properties/:id` | Office | `address` |
+| `GET /properties`, `/properties/:id` | Office | [`?address=` any part of one] |
+| `POST /properties/:id/drains`, `PUT /drains/:id` | Office | `label` |
+| `GET /properties/:id/drains`, `/drains/:id`, `/drains/:id/episodes` | Office | |
+| `POST /calls`, `PATCH`, `DELETE /calls/:id` | Office | `drain_id`, [`received_at`, `problem`, `crew_id`] |
+| `GET /calls`, `/calls/:id` | Office, or its crew | [`?drain_id`, `crew_id`, `is_open`] |
+| `POST /calls/:id/visit` | Office, or its crew | `cause`, `method`, [`visited_at`, `advised_repair`, `notes`] |
+| `PATCH`, `DELETE /visits/:id` | Office | Any of those, or `repair_decision` (`accepted` or `declined`) |
+| `GET /visits`, `/visits/:id` | Office, or its crew | [`?drain_id`, `crew_id`]. Each visit has its `verdict` |
+| `GET /reports/rates` | Owner | [`?from`, `until`, `crew_id`, `cause`, `method`] |
+| `GET /reports/crews` | Owner | [`?from`, `until`] |
+| `GET /reports/chronic-drains` | Owner | [`?from`, `until`, `min_visits`, `limit`, `offset`] |
+| `GET /healthz` | No token | |
+
+- **Causes:** grease, roots, wipes, scale, silt, foreign_object, pipe_damage, other.
+- **Methods:** plunging, rodding, snaking, jetting, root_cutting, chemical, other.
+- **Repairs:** relining, excavation, descaling, root_removal, grease_trap, other.
+
+A list other than episodes or a report has up to 100 `items`, and a `next` to pass as `?after=`. A
+write that's sent again with the same `Idempotency-Key` header is only done once, unless it issues a
+token.
+
+## What's proved, and what's tested
+Proved, for any history of a drain:
+- A visit is charged to another exactly when that's the latest earlier one and its guarantee covers
+  the visit or its call. No visit is charged with two callbacks.
+- A callback is in the episode of the visit that it's charged to, and any other visit begins one.
+- A visit is `called_back` exactly when its guarantee is over, no repair was declined, and it has a
+  callback.
+- Adding a drain to a tally counts each chosen visit once, under its group and its outcome. A
+  lasting-fix rate is the share of `lasted` among `lasted` and `called_back`, to the nearest 0.0001.
+- Given the counts for each cause, expected callbacks follow the formula above. A crew that did no
+  worse than the company on any cause never has more callbacks than expected.
+
+Checked at run time: a history is in order and of one drain. The database's constraints allow one
+visit for each call, none before its call, and one at a time on a drain.
+
+Only tested: reading the histories from the database, choosing each report's visits and groups, the
+ratio, both rankings, the JSON, and who may see and change what. The tests compare the server with a
+plain model, try every route as each role, race writers, and check the reports on 100,000 visits
+against separate SQL. On a million visits, a report took about 2 seconds on four cores.
