@@ -12,7 +12,7 @@ pub data Counts is Json {
   called_back: Size = 0,
 }
 
-pub fn Counts.of(self, outcome: Outcome) -> Size {
+spec fn Counts.of(self, outcome: Outcome) -> Size {
   match outcome {
     :in_guarantee => @in_guarantee
     :excused => @excused
