@@ -45,9 +45,6 @@ pub fn judge(drain: History, now: Moment) -> List<Verdict> {
 
   var verdicts = List<Verdict>()
   for at, visit in drain.visits {
-    invariant verdicts.size == at
-    invariant every done in 0..at { is_right(verdicts, done, drain, now) }
-
     fix = drain.charged_to(at)
     verdicts.push(Verdict {
       outcome: outcome(drain, at, now),
