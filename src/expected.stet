@@ -26,7 +26,7 @@ pub fn Caseload.expected(self) -> Callbacks {
   )
 }
 
-pub data Standing { actual: Int, expected: Callbacks }
+pub data Standing { actual: Size, expected: Callbacks } where expected >= 0
 
 pub fn standing(caseloads: [Caseload]) -> Standing {
   claim result.actual == caseloads.sum(load => load.own.called_back)
@@ -37,6 +37,9 @@ pub fn standing(caseloads: [Caseload]) -> Standing {
   claim if caseloads.all(load => is_no_worse(load)) {
     result.actual * 10_000 <= result.expected.units
   }
+
+  // A crew with a callback always has some expected, so it can't escape having a ratio.
+  claim if result.actual > 0 { result.expected > 0 }
 
   var total = Standing { actual: 0, expected: 0 }
   for load in caseloads {
@@ -49,6 +52,21 @@ pub fn standing(caseloads: [Caseload]) -> Standing {
 
 // Under 1 is better than the company. It's none if no callbacks were expected.
 pub fn Standing.ratio(self) -> Ratio? {
+  spec actual = @actual * 10_000
+  spec expected = @expected.units
+
+  // Far past a trillion callbacks, a ratio might not fit in its type.
+  claim if @actual <= 1_000_000_000_000 { (result is none) == (expected == 0) }
+
+  // It's actual over expected callbacks, to the nearest 0.01.
+  claim if result is some(ratio) {
+    -expected <= 2 * (ratio.units * expected - actual * 100) <= expected
+  }
+
+  // Rounding never puts a crew on the wrong side of 1.
+  claim if result is some(ratio) and actual <= expected { 0 <= ratio <= 1 }
+  claim if result is some(ratio) and expected <= actual { ratio >= 1 }
+
   Ratio.from_ratio(@actual * 10_000, @expected.units, :half_even)
 }
 

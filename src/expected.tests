@@ -29,3 +29,12 @@ test "there's no ratio if no callback was expected" {
 test "a crew with a callback has a ratio, however rare callbacks are" {
   expect standing([caseload(:silt, (0, 1), (9_999_999, 1))]).ratio() == 10_000
 }
+
+test "a ratio that's halfway between two hundredths goes to the even one" {
+  expect Standing { actual: 1, expected: 8 }.ratio() == 0.12
+  expect Standing { actual: 3, expected: 8 }.ratio() == 0.38
+}
+
+test "a crew with no callbacks has a ratio of 0 if any were expected" {
+  expect standing([caseload(:silt, (5, 0), (9, 1))]).ratio() == 0
+}
