@@ -56,8 +56,10 @@ fn main_cause(visits: [Visit]) -> Cause {
   }) else panic("there's at least one cause")
 }
 
-// The most visits come first, then the most callbacks, then the latest visit.
 fn rank(edit troubles: List<Trouble>) {
+  claim is_permutation(troubles, old troubles)
+  claim is_ranked(troubles)
+
   troubles.sort_by(
     each => (-each.visits, -each.callbacks, -each.last_visited_at.micros(), each.drain_id)
   )
@@ -110,4 +112,20 @@ fn report(owner: Owner, asked: Period, wanted: Wanted) -> Report {
   }
 
   Report { period, total: troubles.size, drains }
+}
+
+// ## The rules in NOTES.md's words
+
+// No drain is listed below one that's less trouble.
+spec fn is_ranked(troubles: [Trouble]) -> Bool {
+  every below in 0..troubles.size {
+    every above in 0..below { not is_worse(troubles[below], troubles[above]) }
+  }
+}
+
+spec fn is_worse(one: Trouble, other: Trouble) -> Bool {
+  if one.visits != other.visits { return one.visits > other.visits }
+  if one.callbacks != other.callbacks { return one.callbacks > other.callbacks }
+  if one.last_visited_at == other.last_visited_at { return one.drain_id < other.drain_id }
+  one.last_visited_at > other.last_visited_at
 }

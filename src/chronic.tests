@@ -54,3 +54,15 @@ test "drains with three visits in the last year are ranked by visits, callbacks 
     expect new_dispatcher().get("/reports/chronic-drains").status() == 403
   })
 }
+
+test "drains that tie on everything are listed oldest first, so no page repeats or skips one"
+    with scenarios, Keys, keys.KeyChecks = scenes.test_keys() {
+  with_server(() => {
+    crew = new_crew("Moles")
+    drains = ["First", "Second", "Third"].map(address => new_drain(address))
+    for drain in reverse drains { _ = new_visit(drain, crew, "2026-06-01") }
+
+    pages = [0, 1, 2].flat_map(offset => ranked("min_visits=1&limit=1&offset={offset}"))
+    expect pages == ["First", "Second", "Third"]
+  })
+}

@@ -48,9 +48,15 @@ fn report(owner: Owner, period: Period) -> Report {
     crew_line(crew_id, name, caseloads.filter(load => load.own.rated() > 0))
   })
 
-  // The best ratio comes first and no ratio last. In a tie, the one with more evidence is first.
-  lines.sort_by(line => (line.ratio is none, line.ratio else 0, -line.rated, line.crew_id))
+  rank(edit lines)
   Report { crews: lines }
+}
+
+fn rank(edit lines: List<CrewLine>) {
+  claim is_permutation(lines, old lines)
+  claim is_ranked(lines)
+
+  lines.sort_by(line => (line.ratio is none, line.ratio else 0, -line.rated, line.crew_id))
 }
 
 fn crew_line(crew_id: Int, name: Str, caseloads: [Caseload]) -> CrewLine {
@@ -69,4 +75,22 @@ fn crew_line(crew_id: Int, name: Str, caseloads: [Caseload]) -> CrewLine {
       expected: load.expected(),
     }),
   }
+}
+
+// ## The rules in NOTES.md's words
+
+// No crew is listed below one that it beats.
+spec fn is_ranked(lines: [CrewLine]) -> Bool {
+  every below in 0..lines.size {
+    every above in 0..below { not beats(lines[below], lines[above]) }
+  }
+}
+
+// The best ratio comes first and no ratio last. In a tie, the one with more evidence is first.
+spec fn beats(one: CrewLine, other: CrewLine) -> Bool {
+  if one.ratio == other.ratio {
+    return one.rated > other.rated or (one.rated == other.rated and one.crew_id < other.crew_id)
+  }
+
+  one.ratio is some(ratio) and (other.ratio is not some(other_ratio) or ratio < other_ratio)
 }

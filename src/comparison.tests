@@ -33,3 +33,26 @@ test "crews are ranked by actual against expected callbacks, and not by their pl
     expect new_dispatcher().get("/reports/crews").status() == 403
   })
 }
+
+test "crews with the same ratio are ranked by most rated visits, and then the oldest crew first" {
+  with_server(() => {
+    [idle, few, also_few, many, spotless] = ["Idle", "Few", "Also few", "Many", "Spotless"].map(
+      name => new_crew(name)
+    ) else panic("there are five")
+
+    // Every second fix of grease comes back, whoever makes it.
+    for at, crew in [also_few, many, few, many] {
+      drain = new_drain("{at} Mill Lane")
+      for date in ["2026-01-01", "2026-01-10"] { _ = new_visit(drain, crew, date) }
+    }
+
+    // Silt has never come back, so no callbacks are expected of this crew.
+    _ = new_visit(new_drain("3 High Street"), spotless, "2026-01-01", "silt")
+
+    report = owner().get("/reports/crews")
+    expect List.filled_by(5, at => report.int_at("crews.{at}.crew_id"))
+      == [many, few, also_few, spotless, idle]
+    expect List.filled_by(5, at => report.json_at("crews.{at}.ratio"))
+      == ["1.00", "1.00", "1.00", "null", "null"]
+  })
+}
