@@ -29,8 +29,31 @@ data Trouble is Json {
 
 // Returns none if the drain had no visit in the period.
 fn trouble(drain: History, period: Period) -> Trouble? {
+  spec in_period = drain.visits.filter(visit => period.has(visit.visited_at))
+  claim (result is none) == (in_period.size == 0)
+  claim if result is some(found) {
+    found.visits == in_period.size
+      and found.declined_repairs == in_period.count(visit => visit.is_repair_declined)
+      and is_main_cause(found.main_cause, in_period)
+  }
+
+  claim if result is some(found) {
+    in_period.last() is some(last)
+      and found.drain_id == last.drain_id
+      and found.last_visited_at == last.visited_at
+  }
+
+  // A callback counts even if the visit that it's charged to was before the period.
+  claim if result is some(found) {
+    found.callbacks == range_list(0, drain.visits.size).count(at => {
+      period.has(drain.visits[at].visited_at) and drain.charged_to(at) is not none
+    })
+  }
+
   var visits = List<Visit>(), callbacks = 0
   for at, visit in drain.visits {
+    invariant visits == drain.visits[..at].filter(each => period.has(each.visited_at))
+
     if not period.has(visit.visited_at) { continue }
     visits.push(visit)
     if drain.charged_to(at) is not none { callbacks += 1 }
@@ -50,6 +73,8 @@ fn trouble(drain: History, period: Period) -> Trouble? {
 
 // Returns the commonest cause. In a tie, it's the one that was seen most recently.
 fn main_cause(visits: [Visit]) -> Cause {
+  claim is_main_cause(result, visits)
+
   Cause.all.max_by(cause => {
     last_seen = visits.find_last_where(visit => visit.cause == cause) else -1
     (visits.count(visit => visit.cause == cause), last_seen)
@@ -115,6 +140,19 @@ fn report(owner: Owner, asked: Period, wanted: Wanted) -> Report {
 }
 
 // ## The rules in NOTES.md's words
+
+// No cause is commoner, and none that's as common was seen since.
+spec fn is_main_cause(main: Cause, visits: [Visit]) -> Bool {
+  every at, visit in visits {
+    times_seen(visit.cause, visits) < times_seen(main, visits)
+      or (times_seen(visit.cause, visits) == times_seen(main, visits)
+        and any later in at..visits.size { visits[later].cause == main })
+  }
+}
+
+spec fn times_seen(cause: Cause, visits: [Visit]) -> Int {
+  visits.count(visit => visit.cause == cause)
+}
 
 // No drain is listed below one that's less trouble.
 spec fn is_ranked(troubles: [Trouble]) -> Bool {

@@ -9,6 +9,10 @@ pub data Period is http.Query { from: Moment?, until: Moment? }
 pub Period is Json { writes_null = true }
 
 pub fn Period.has(self, moment: Moment) -> Bool {
+  claim result
+    == ((@from is not some(from) or from <= moment)
+      and (@until is not some(until) or moment < until))
+
   if @from is some(from) and moment < from { return false }
   if @until is some(until) and moment >= until { return false }
   true
