@@ -12,7 +12,7 @@ pub data Counts is Json {
   called_back: Size = 0,
 }
 
-spec fn Counts.of(self, outcome: Outcome) -> Size {
+pub spec fn Counts.of(self, outcome: Outcome) -> Size {
   match outcome {
     :in_guarantee => @in_guarantee
     :excused => @excused
@@ -50,7 +50,6 @@ pub fn Counts.lasting_rate(self) -> Rate? {
 pub type Tally<K: Key + Copy + Owned> { groups: Map<K, Counts> = Map() }
 
 pub fn Tally.new<K>() -> Tally<K> { Tally {} }
-pub fn Tally.has(self, group: K) -> Bool { @groups.has(group) }
 pub fn Tally.get(self, group: K) -> Counts { @groups.get(group) else Counts {} }
 
 // Counts each of the drain's visits in the group that `group_of` gives it. A visit that has none
@@ -67,5 +66,17 @@ pub fn Tally.add(edit self, drain: History, now: Moment, group_of: pure fn(Visit
     if group_of(visit) is some(group) {
       @groups.get_or_insert(group, Counts {}).add(verdicts.outcome(drain, at, now))
     }
+  }
+}
+
+// Each visit to these drains is counted once, in its group and under its outcome, and nothing else
+// is.
+pub spec fn Tally.is_of(self, drains: [History], now: Moment, group_of: fn(Visit) -> K?) -> Bool {
+  every group: K, outcome: Outcome {
+    @get(group).of(outcome) == drains.sum(drain => {
+      range_list(0, drain.visits.size).count(at => {
+        group_of(drain.visits[at]) == group and verdicts.outcome(drain, at, now) == outcome
+      })
+    })
   }
 }
