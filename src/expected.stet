@@ -11,13 +11,7 @@ pub data Caseload { cause: Cause, own: Counts, company: Counts }
 
 // It's rounded up, so that rounding never counts against a crew.
 pub fn Caseload.expected(self) -> Callbacks {
-  // In units of 0.0001, it's the crew's rated visits times the company's callback rate.
-  spec exact = rated(@own) * 10_000 * @company.called_back
-  claim if rated(@company) == 0 {
-    result == 0
-  } else {
-    (result.units - 1) * rated(@company) < exact <= result.units * rated(@company)
-  }
+  claim is_expected(result, @own, @company)
 
   if @company.rated() == 0 { return 0 }
   Callbacks.units(
@@ -52,25 +46,33 @@ pub fn standing(caseloads: [Caseload]) -> Standing {
 
 // Under 1 is better than the company. It's none if no callbacks were expected.
 pub fn Standing.ratio(self) -> Ratio? {
-  spec actual = @actual * 10_000
-  spec expected = @expected.units
-
-  // Far past a trillion callbacks, a ratio might not fit in its type.
-  claim if @actual <= 1_000_000_000_000 { (result is none) == (expected == 0) }
-
-  // It's actual over expected callbacks, to the nearest 0.01.
-  claim if result is some(ratio) {
-    -expected <= 2 * (ratio.units * expected - actual * 100) <= expected
-  }
+  claim is_ratio(result, @actual, @expected)
 
   // Rounding never puts a crew on the wrong side of 1.
-  claim if result is some(ratio) and actual <= expected { 0 <= ratio <= 1 }
-  claim if result is some(ratio) and expected <= actual { ratio >= 1 }
+  claim if result is some(ratio) and @actual * 10_000 <= @expected.units { 0 <= ratio <= 1 }
+  claim if result is some(ratio) and @expected.units <= @actual * 10_000 { ratio >= 1 }
 
   Ratio.from_ratio(@actual * 10_000, @expected.units, :half_even)
 }
 
-spec fn rated(counts: Counts) -> Int { counts.lasted + counts.called_back }
+// ## The rules in README.md's words
+
+// In units of 0.0001, it's the crew's rated visits times the company's callback rate.
+pub spec fn is_expected(callbacks: Callbacks, own: Counts, company: Counts) -> Bool {
+  if rated(company) == 0 { return callbacks == 0 }
+  exact = rated(own) * 10_000 * company.called_back
+  (callbacks.units - 1) * rated(company) < exact <= callbacks.units * rated(company)
+}
+
+// It's actual over expected callbacks, to the nearest 0.01. Far past a trillion callbacks, that
+// might not fit in its type.
+pub spec fn is_ratio(ratio: Ratio?, actual: Int, expected: Callbacks) -> Bool {
+  shown = ratio else return expected == 0 or actual > 1_000_000_000_000
+  expected > 0
+    and -expected.units <= 2 * (shown.units * expected.units - actual * 1_000_000) <= expected.units
+}
+
+pub spec fn rated(counts: Counts) -> Int { counts.lasted + counts.called_back }
 
 spec fn is_no_worse(load: Caseload) -> Bool {
   load.own.called_back * rated(load.company) <= load.company.called_back * rated(load.own)
