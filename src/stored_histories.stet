@@ -3,6 +3,7 @@
 import server/db { Tx }
 import ./access { Owner }
 import ./history { History, Visit }
+import ./splitter { Splitter }
 
 // Leaves out a drain that has no visits.
 pub fn of_drains(edit tx: Tx, drain_ids: [Int]) -> List<History> {
@@ -17,20 +18,15 @@ pub fn of_drains(edit tx: Tx, drain_ids: [Int]) -> List<History> {
 // Calls `f` with every drain that has a visit, as they all were at one moment. Only one drain is in
 // memory at a time, so there can be any number of them.
 pub fn each_drain(_: Owner, f: fn(History)) {
-  var drain = History()
+  var rows = Splitter()
   db.each_batch<Visit>(
     "select * from {access.every_visit()} fact order by drain_id, visited_at",
     batch => {
       for visit in batch {
-        if drain.visits.last() is some(last) and last.drain_id != visit.drain_id {
-          f(drain)
-          drain = History()
-        }
-
-        drain.add(visit)
+        if rows.add(visit) is some(drain) { f(drain) }
       }
     },
   )
 
-  if not drain.visits.is_empty() { f(drain) }
+  if not rows.current.visits.is_empty() { f(rows.current) }
 }

@@ -1,0 +1,41 @@
+// Splits a stream of visits into drains' histories, keeping only one drain in memory.
+import ./history { History, Visit }
+
+pub type Splitter {
+  pub readonly current: History = History(),
+  added: ProofOnly<List<Visit>> = proof_only([]),
+  returned: ProofOnly<List<History>> = proof_only([]),
+}
+  // No visit is lost or repeated.
+  claim @returned.flat_map(drain => drain.visits) + @current.visits == @added
+
+  // A history is only returned once it's whole. Cutting one in two would lose a callback.
+  claim every drain in @returned {
+    @current.visits.last() is some(last)
+      and drain.visits.size > 0
+      and every visit in drain.visits { visit.drain_id < last.drain_id }
+  }
+  claim every later, drain in @returned {
+    every earlier in 0..later {
+      @returned[earlier].visits[0].drain_id < drain.visits[0].drain_id
+    }
+  }
+
+pub fn Splitter.new() -> Splitter { Splitter {} }
+
+// Returns the drain before, if this visit begins a new one. They have to come in order of drain,
+// and then of time.
+pub fn Splitter.add(edit self, visit: Visit) -> History? {
+  require @current.visits.last() is not some(last) or last.drain_id <= visit.drain_id
+  claim @added == old @added + [visit]
+  claim @returned == if result is some(drain) { old @returned + [drain] } else { old @returned }
+
+  @added = proof_only(@added + [visit])
+  if @current.visits.last() is some(last) and last.drain_id != visit.drain_id {
+    @returned = proof_only(@returned + [@current])
+    return replace(edit @current, History.of([visit]))
+  }
+
+  @current.add(visit)
+  none
+}

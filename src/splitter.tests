@@ -1,0 +1,22 @@
+import sim
+import tasks
+import ./samples { visit_on }
+
+fn visit_to(drain_id: Int, on: Int) -> Visit { Visit { ..visit_on(on), drain_id } }
+
+test "a drain's history is returned when the next drain begins" {
+  var rows = Splitter()
+  expect rows.add(visit_to(1, 5)) is none
+  expect rows.add(visit_to(1, 9)) is none
+  expect rows.add(visit_to(4, 2)) == History.of([visit_to(1, 5), visit_to(1, 9)])
+  expect rows.current.visits == [visit_to(4, 2)]
+}
+
+test "rows that are out of order stop a report, and don't make it wrong" {
+  misplaced = each(visit_to(1, 7), visit_to(2, 6), visit_to(2, 5))
+  sim.allow_panics(1)
+  expect tasks.isolated(() => {
+    var rows = Splitter()
+    for visit in [visit_to(1, 5), visit_to(2, 6), misplaced] { _ = rows.add(visit) }
+  }) fails tasks.StopReport { .. }
+}
