@@ -44,12 +44,25 @@ fn list_episodes(office: Office, edit tx: Tx, id: Int) -> Episodes {
     "select * from {access.visits(office)} where drain_id = {drain.id} order by visited_at"
   )
 
-  judged = with_verdicts(edit tx, records)
-  Episodes {
-    items: judged.chunks_by(visit => visit.verdict.episode_id).map(run => Episode {
-      id: run[0].verdict.episode_id,
-      callbacks: run.size - 1,
-      visits: copy run,
-    }),
+  Episodes { items: episodes_of(with_verdicts(edit tx, records)) }
+}
+
+// The visits have to be one drain's, oldest first.
+fn episodes_of(judged: [JudgedVisit]) -> List<Episode> {
+  // Each visit is listed once, under the episode that its verdict names.
+  claim result.flat_map(episode => episode.visits) == judged
+  claim every episode in result {
+    episode.callbacks == episode.visits.size - 1
+      and every visit in episode.visits { visit.verdict.episode_id == episode.id }
   }
+
+  runs = judged.chunks_by(visit => visit.verdict.episode_id)
+  episodes = runs.map(run => Episode {
+    id: run[0].verdict.episode_id,
+    callbacks: run.size - 1,
+    visits: copy run,
+  })
+
+  proof flat_map_same(episodes, episode => episode.visits, runs, run => run)
+  episodes
 }

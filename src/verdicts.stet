@@ -62,6 +62,8 @@ pub fn judge(drain: History, now: Moment) -> List<Verdict> {
 spec fn is_right(verdicts: [Verdict], at: Size, drain: History, now: Moment) -> Bool {
   verdict = verdicts[at]
   verdict.outcome == outcome(drain, at, now)
+    and verdict.guarantee_ends_at
+      == drain.visits[at].visited_at + 24h * drain.visits[at].guarantee_days
     and verdict.called_back_by == drain.callback(at).map(other => drain.visits[other].id)
     and match drain.charged_to(at) {
       some(fix) => verdict.callback_of == drain.visits[fix].id
