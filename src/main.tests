@@ -1,110 +1,304 @@
-// Tests of the whole server, against a plain model of the spec.
+// Tests of the whole server, against the plain model in model.tests.
 import json
 import keys
 import time
-import server/scenarios
+import server/scenarios { Reply, day, kill, start, wait }
+import ./model { Job, Model, nearest }
 import ./scenes { new_call, new_crew, new_drain, owner, with_server }
 
 with scenarios, Keys, keys.KeyChecks = scenes.test_keys()
 
-// ## A plain model
-// It calls nothing of the server's. Times are in steps of ten days, so a guarantee lasts three.
+type Step = Int where 0 <= it <= 12
+type Id = Int where 1 <= it <= 3  // A crew's or a drain's
+const ids: List<Int> = [1, 2, 3]
 
-type Step = Int where 0 <= it <= 8
-type OneOrTwo = Int where 1 <= it <= 2
+// These are in the order that the reports list them.
+type Cause = grease | roots | silt
+type Method = rodding | jetting | chemical
 
-data Job { drain: OneOrTwo, crew: OneOrTwo, step: Step, is_roots: Bool, is_declined: Bool }
-type Jobs = List<Job> where it.size <= 12
+// ## What happens
 
-// The last step is on the day before the test's clock begins.
-fn date_of(job: Job) -> Text { "{time.date(Clock.now() - 24h * (81 - 10 * job.step))}" }
+type Delay = Int where 0 <= it <= 4
+type Guarantee = Int where 1 <= it <= 5
+type Decision = accepted | declined
+data Entry { drain: Id, crew: Id, called: Step, delay: Delay, cause: Cause, method: Method }
 
-fn is_in_guarantee(job: Job) -> Bool { job.step > 5 }
+// A u8 picks one of the visits that are there.
+type Action =
+  | record(Entry)
+  | move(u8, Step)
+  | correct(u8, Cause, Method)
+  | decide(u8, Decision?)
+  | remove(u8)
+  | set_guarantee(Guarantee)
+  | wait_a_step
 
-fn fix_of(jobs: [Job], job: Job) -> Job? {
-  earlier = jobs.filter(other => other.drain == job.drain and other.step < job.step)
-  latest = try earlier.max_by(other => other.step)
-  if job.step - latest.step < 3 { latest } else { none }
+// The test's clock begins seven hours after step 12.
+fn time_of(step: Int) -> Text {
+  "{time.date(Moment.epoch() + 24h * (20_758 + 10 * step))}T02:00:00.000Z"
 }
 
-fn first_of_episode(jobs: [Job], job: Job) -> Job {
-  first_of_episode(jobs, fix_of(jobs, job) else return job)
-}
+expect time_of(12) == "2027-03-01T02:00:00.000Z"
 
-fn is_rated(job: Job) -> Bool { not is_in_guarantee(job) and not job.is_declined }
+type Company { model: Model = Model { today: 12 }, guarantee: Int = 3 }
 
-fn is_blamed(jobs: [Job], job: Job) -> Bool {
-  is_rated(job) and jobs.any(other => fix_of(jobs, other) == job)
-}
-
-// Enters the jobs in the order given, and returns those that were accepted, with their visits' ids.
-fn enter(wanted: [Job]) -> Map<Job, Int> {
-  _ = (new_crew("Moles"), new_crew("Owls"), new_drain("1 Mill Lane"), new_drain("2 Mill Lane"))
-  var ids = Map<Job, Int>()
-  for job in wanted {
-    call_id = new_call(job.drain, job.crew, "{date_of(job)}T02:00:00Z")
-    body = json.object()
-      .put("visited_at", "{date_of(job)}T02:00:00Z")
-      .put("cause", if job.is_roots { "roots" } else { "grease" })
-      .put("method", "rodding")
-      .put("advised_repair", "relining")
-    reply = owner().post("/calls/{call_id}/visit", body.finish())
-    is_tie = ids.any((other, _) => other.drain == job.drain and other.step == job.step)
-    expect reply.status() == if is_tie { 409 } else { 201 }
-    if is_tie { continue }
-
-    ids[job] = reply.int_at("id")
-    if job.is_declined {
-      _ = owner().patch("/visits/{ids[job]}", `{"repair_decision":"declined"}`)
+// Does it to both the server and the model.
+fn Company.act(edit self, action: Action) {
+  match action {
+    :record(entry) => @record(entry)
+    :move(pick, visited) => {
+      body = json.object().put("visited_at", time_of(visited)).finish()
+      @patch(pick, body, job => Job { ..job, visited })
+    }
+    :correct(pick, cause, method) => {
+      body = json.object().put("cause", cause.name).put("method", method.name).finish()
+      @patch(pick, body, job => Job { ..job, cause: cause.name, method: method.name })
+    }
+    :decide(pick, decision) => {
+      body = "\{\"repair_decision\":{decision.map(each => quoted(each.name)) else "null"}}"
+      @patch(pick, body, job => Job { ..job, is_declined: decision == :declined })
+    }
+    :remove(pick) => if not @model.jobs.is_empty() {
+      removed = @model.jobs.remove(pick % @model.jobs.size)
+      expect owner().delete("/visits/{removed.id}").status() == 204
+    }
+    :set_guarantee(steps) => {
+      @guarantee = steps
+      start(["GUARANTEE_DAYS={10 * @guarantee}"])
+    }
+    :wait_a_step => {
+      kill()
+      wait(day * 10)
+      @model.today += 1
+      start(["GUARANTEE_DAYS={10 * @guarantee}"])
     }
   }
-
-  ids
 }
 
-test "the verdicts and the reports agree with a plain model" (wanted: Jobs) {
-  set_time_limit(5m)
+fn Company.record(edit self, entry: Entry) {
+  job = Job {
+    id: 0,
+    drain: entry.drain,
+    crew: entry.crew,
+    called: entry.called,
+    visited: entry.called + entry.delay,
+    guarantee: @guarantee,
+    cause: entry.cause.name,
+    method: entry.method.name,
+  }
+
+  call_id = new_call(job.drain, job.crew, time_of(job.called))
+  body = json.object()
+    .put("visited_at", time_of(job.visited))
+    .put("cause", job.cause)
+    .put("method", job.method)
+    .put("advised_repair", "relining")
+  reply = owner().post("/calls/{call_id}/visit", body.finish())
+  expect reply.status() == (@model.refusal(job) else 201)
+  if reply.status() == 201 { @model.jobs.push(Job { ..job, id: reply.int_at("id") }) }
+}
+
+fn Company.patch(edit self, pick: u8, body: Str, change: fn(Job) -> Job) {
+  if @model.jobs.is_empty() { return }
+  at = pick % @model.jobs.size
+  job = change(@model.jobs[at])
+  status = owner().patch("/visits/{job.id}", body).status()
+  expect status == (@model.refusal(job) else 200)
+  if status == 200 { @model.jobs[at] = job }
+}
+
+// ## What the server then says
+
+fn quoted(text: Str) -> Text { "\"{text}\"" }
+fn or_null(number: Int?) -> Text { number.map(each => "{each}") else "null" }
+
+fn decimal(units: Int?, places: Int) -> Text {
+  digits = (units else return "null").zero_pad(places + 1)
+  "{digits[..digits.size - places]}.{digits[digits.size - places..]}"
+}
+
+// Returns those fields of the object at `path`, as JSON with spaces between.
+fn row(reply: Reply, path: Str, fields: Str) -> Text {
+  fields.words().list().map(field => reply.json_at("{path}.{field}")).join(" ")
+}
+
+fn rows(reply: Reply, path: Str, fields: Str) -> List<Text> {
+  List.filled_by(reply.int_at("{path}.size"), at => row(reply, "{path}.{at}", fields))
+}
+
+fn check_verdicts(model: Model) {
+  listed = owner().get("/visits")
+  fields = "id verdict.outcome verdict.callback_of verdict.called_back_by verdict.episode_id"
+  expect rows(listed, "items", fields) == model.jobs.reversed().map(job => {
+    links = "{or_null(model.fix_of(job)?.id)} {or_null(model.callback_of(job)?.id)}"
+    "{job.id} {quoted(model.outcome(job))} {links} {model.episode_of(job)}"
+  })
+}
+
+fn check_episodes(model: Model, drain: Int) {
+  jobs = model.jobs.filter(job => job.drain == drain).sorted_by(job => job.visited)
+  episodes = jobs.group_by(job => model.episode_of(job))
+  listed = owner().get("/drains/{drain}/episodes")
+  expect rows(listed, "items", "id callbacks") == episodes.map((id, own) => "{id} {own.size - 1}")
+  for at, own in episodes.values() {
+    expect rows(listed, "items.{at}.visits", "id") == own.map(job => "{job.id}")
+  }
+}
+
+type Length = Int where 1 <= it <= 12
+
+// A period begins at `from`, and ends `length` steps after that, or after step 0.
+data Question {
+  from: Step? = none,
+  length: Length? = none,
+  crew: Id? = none,
+  cause: Cause? = none,
+  method: Method? = none,
+  min_visits: Id? = none,
+}
+
+fn Question.until(self) -> Int? { @length.map(length => (@from else 0) + length) }
+
+fn Question.period(self) -> List<Text> {
+  given("from", @from.map(step => time_of(step)))
+    + given("until", @until().map(step => time_of(step)))
+}
+
+fn given<T: Shown>(name: Str, value: T?) -> List<Text> {
+  if value is some(shown) { ["{name}={shown}"] } else { [] }
+}
+
+fn Question.jobs_in_period(self, model: Model) -> List<Job> {
+  model.jobs.filter(job => (@from else 0) <= job.visited < (@until() else Int.max_value()))
+}
+
+const figure_fields: Str = "visits in_guarantee excused lasted called_back lasting_rate"
+
+fn figures(model: Model, jobs: [Job]) -> Text {
+  counts =
+    ["in_guarantee", "excused", "lasted", "called_back"].map(each => "{model.count(jobs, each)}")
+  rate = nearest(model.count(jobs, "lasted") * 10_000, jobs.count(job => model.is_rated(job)))
+  "{jobs.size} {counts.join(" ")} {decimal(rate, 4)}"
+}
+
+fn lines(model: Model, jobs: [Job], groups: [Text], group_of: fn(Job) -> Text) -> List<Text> {
+  by_group = jobs.group_by(group_of)
+  groups.filter_map(group => "{group} {figures(model, try by_group.get(group))}")
+}
+
+fn check_rates(model: Model, asked: Question) {
+  (cause, method) = (asked.cause.map(each => each.name), asked.method.map(each => each.name))
+  filters = given("crew_id", asked.crew) + given("cause", cause) + given("method", method)
+  report = owner().get("/reports/rates?{(asked.period() + filters).join("&")}")
+  jobs = asked.jobs_in_period(model).filter(job => {
+    job.crew == (asked.crew else job.crew)
+      and job.cause == (cause else job.cause)
+      and job.method == (method else job.method)
+  })
+
+  expect row(report, "overall", figure_fields) == figures(model, jobs)
+  expect rows(report, "by_crew", "crew_id {figure_fields}")
+    == lines(model, jobs, ids.map(id => "{id}"), job => "{job.crew}")
+  expect rows(report, "by_cause", "cause {figure_fields}")
+    == lines(model, jobs, Cause.all.map(each => quoted(each.name)), job => quoted(job.cause))
+  expect rows(report, "by_method", "method {figure_fields}")
+    == lines(model, jobs, Method.all.map(each => quoted(each.name)), job => quoted(job.method))
+}
+
+fn check_crews(model: Model, asked: Question) {
+  report = owner().get("/reports/crews?{asked.period().join("&")}")
+  expect rows(report, "crews", "crew_id rated actual expected ratio")
+    == model.standings(ids, asked.jobs_in_period(model)).map(each => {
+      "{each.crew} {each.rated} {each.actual} {decimal(each.expected, 4)} {decimal(each.ratio, 2)}"
+    })
+}
+
+fn check_chronic(model: Model, asked: Question) {
+  query = asked.period() + given("min_visits", asked.min_visits)
+  report = owner().get("/reports/chronic-drains?{query.join("&")}")
+  chronic = model.troubles(asked.jobs_in_period(model))
+    .filter(each => each.visits >= (asked.min_visits else 3))
+  fields = "drain_id visits callbacks declined_repairs main_cause last_visited_at"
+  expect report.int_at("total") == chronic.size
+  expect rows(report, "drains", fields) == chronic.map(each => {
+    counts = "{each.drain} {each.visits} {each.callbacks} {each.declined}"
+    "{counts} {quoted(each.cause)} {quoted(time_of(each.last))}"
+  })
+}
+
+fn play(actions: [Action], questions: [Question]) {
   with_server(() => {
-    ids = enter(wanted)
-    jobs = ids.keys()
-    for job, id in ids {
-      shown = owner().get("/visits/{id}")
-      charged_to = fix_of(jobs, job).map(fix => "{ids[fix]}") else "null"
-      expect shown.json_at("verdict.callback_of") == charged_to
-      expect shown.int_at("verdict.episode_id") == ids[first_of_episode(jobs, job)]
-      expect (shown.text_at("verdict.outcome") == "called_back") == is_blamed(jobs, job)
+    for id in ids { _ = (new_crew("Crew {id}"), new_drain("{id} Mill Lane")) }
+    var company = Company {}
+    for action in actions {
+      company.act(action)
+      check_verdicts(company.model)
     }
 
-    ranking = owner().get("/reports/crews")
-    for place in 0..2 {
-      crew_id = ranking.int_at("crews.{place}.crew_id")
-      own = jobs.filter(job => job.crew == crew_id)
-      blamed = own.count(job => is_blamed(jobs, job))
-      rates = owner().get("/reports/rates?crew_id={crew_id}")
-      expect rates.int_at("overall.visits") == own.size
-      expect rates.int_at("overall.in_guarantee") == own.count(job => is_in_guarantee(job))
-      expect rates.int_at("overall.called_back") == blamed
-      expect rates.int_at("overall.lasted") == own.count(job => is_rated(job)) - blamed
-      expect ranking.int_at("crews.{place}.actual") == blamed
-
-      var expected = 0.0
-      for job in own.filter(job => is_rated(job)) {
-        alike = jobs.filter(other => is_rated(other) and other.is_roots == job.is_roots)
-        expected += F64(alike.count(other => is_blamed(jobs, other))) / F64(alike.size)
-      }
-
-      // Each of the two causes may be rounded up by less than 0.0001.
-      reported = ranking.json_at("crews.{place}.expected").to_float() else panic("it's a number")
-      expect -1e-9 < reported - expected < 0.0002
-    }
-
-    listed = owner().get("/reports/chronic-drains")
-    expect listed.int_at("total") == [1, 2].count(id => jobs.count(job => job.drain == id) >= 3)
-    for place in 0..listed.int_at("total") {
-      on_drain = jobs.filter(job => job.drain == listed.int_at("drains.{place}.drain_id"))
-      expect listed.int_at("drains.{place}.visits") == on_drain.size
-      expect listed.int_at("drains.{place}.callbacks")
-        == on_drain.count(job => fix_of(jobs, job) is not none)
+    for drain in ids { check_episodes(company.model, drain) }
+    for asked in questions {
+      check_rates(company.model, asked)
+      check_crews(company.model, asked)
+      check_chronic(company.model, asked)
     }
   })
+}
+
+// ## The tests
+
+type Entries = List<Entry> where it.size <= 12
+type Actions = List<Action> where it.size <= 12
+
+test "the verdicts and the reports agree with a plain model" (
+  entries: Entries,
+  actions: Actions,
+  asked: Question,
+) {
+  set_time_limit(5m)
+  play(entries.map(entry => Action.record(entry)) + actions, [Question {}, asked])
+}
+
+fn visit(drain: Id, crew: Id, called: Step, delay: Delay, cause: Cause, method: Method) -> Action {
+  :record(Entry { drain, crew, called, delay, cause, method })
+}
+
+// A slow test gets few draws, so this one starts each from a history that has every kind of action.
+test "they still agree after a busy few months" (actions: Actions, asked: Question) {
+  set_time_limit(5m)
+  opening: List<Action> = [
+    visit(1, 1, 0, 0, :roots, :rodding),
+    visit(1, 2, 2, 2, :roots, :jetting),   // Only its call is within the guarantee.
+    visit(1, 3, 1, 4, :grease, :jetting),  // Only its visit is.
+    visit(1, 1, 8, 0, :silt, :chemical),   // The guarantee has just ended.
+    :set_guarantee(1),
+    visit(2, 2, 1, 0, :grease, :rodding),
+    visit(2, 3, 3, 0, :roots, :chemical),
+    :set_guarantee(5),
+    visit(2, 1, 4, 1, :grease, :jetting),
+    visit(2, 2, 9, 0, :silt, :rodding),
+    visit(3, 3, 2, 0, :grease, :rodding),
+    visit(3, 1, 4, 0, :grease, :chemical),
+    visit(3, 2, 8, 0, :roots, :jetting),
+    visit(3, 3, 6, 0, :roots, :rodding),
+    visit(3, 1, 7, 1, :silt, :jetting),   // A tie
+    visit(3, 1, 12, 1, :silt, :jetting),  // In the future
+    :move(5, 7),
+    :move(5, 9),  // A tie
+    :move(5, 2),  // Before its call
+    :decide(0, :accepted),
+    :decide(1, :declined),
+    :decide(8, :declined),
+    :decide(8, none),
+    :correct(4, :roots, :chemical),
+    :remove(9),
+    :wait_a_step,
+  ]
+
+  play(opening + actions, [
+    Question {},
+    Question { from: 4, length: 4, min_visits: 1 },
+    Question { from: 2, crew: 3, method: :rodding },
+    Question { length: 7, cause: :roots, min_visits: 2 },
+    asked,
+  ])
 }

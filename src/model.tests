@@ -1,0 +1,104 @@
+// A plain model of SPEC.md and NOTES.md, which calls nothing of the server's. Its times are in
+// steps of ten days, so that they often tie.
+
+pub data Job {
+  id: Int,
+  drain: Int,
+  crew: Int,
+  called: Int,
+  visited: Int,
+  guarantee: Int,
+  cause: Text,
+  method: Text,
+  is_declined: Bool = false,
+}
+
+// The present is a few hours after the step `today`.
+pub data Model { jobs: List<Job> = [], today: Int }
+
+pub fn Model.fix_of(self, job: Job) -> Job? {
+  earlier = @jobs.filter(other => other.drain == job.drain and other.visited < job.visited)
+  latest = try earlier.max_by(other => other.visited)
+  is_covered = [job.called, job.visited].any(step => 0 <= step - latest.visited < latest.guarantee)
+  if is_covered { latest } else { none }
+}
+
+pub fn Model.callback_of(self, job: Job) -> Job? {
+  @jobs.first_where(other => @fix_of(other) == job)
+}
+
+pub fn Model.episode_of(self, job: Job) -> Int { @episode_of(@fix_of(job) else return job.id) }
+
+pub fn Model.outcome(self, job: Job) -> Text {
+  if @today < job.visited + job.guarantee { return "in_guarantee" }
+  if job.is_declined { return "excused" }
+  if @callback_of(job) is none { "lasted" } else { "called_back" }
+}
+
+pub fn Model.count(self, jobs: [Job], outcome: Str) -> Int {
+  jobs.count(job => @outcome(job) == outcome)
+}
+
+pub fn Model.is_rated(self, job: Job) -> Bool { @outcome(job) is "lasted" | "called_back" }
+
+// Returns the status that the server refuses this visit with, if it does.
+pub fn Model.refusal(self, job: Job) -> Int? {
+  if not (job.called <= job.visited <= @today) { return 400 }
+  is_tie = @jobs.any(other => {
+    other.id != job.id and other.drain == job.drain and other.visited == job.visited
+  })
+
+  if is_tie { 409 } else { none }
+}
+
+// `expected` is in ten-thousandths, and `ratio` in hundredths.
+pub data Standing { crew: Int, rated: Int, actual: Int, expected: Int, ratio: Int? }
+
+pub fn Model.standings(self, crews: [Int], in_period: [Job]) -> List<Standing> {
+  rated = in_period.filter(job => @is_rated(job))
+  standings = crews.map(crew => {
+    own = rated.filter(job => job.crew == crew)
+    var expected = 0
+    for cause, alike in rated.group_by(job => job.cause) {
+      exact = own.count(job => job.cause == cause) * 10_000 * @count(alike, "called_back")
+      expected += exact.ceil_div(alike.size)
+    }
+
+    actual = @count(own, "called_back")
+    Standing {
+      crew,
+      rated: own.size,
+      actual,
+      expected,
+      ratio: nearest(actual * 1_000_000, expected),
+    }
+  })
+
+  standings.sorted_by(each => (each.ratio else Int.max_value(), -each.rated, each.crew))
+}
+
+// A half goes to the even number.
+pub fn nearest(top: Int, bottom: Int) -> Int? {
+  if bottom == 0 { return none }
+  (whole, twice_rest) = (top / bottom, 2 * (top % bottom))
+  whole + Int(twice_rest > bottom or (twice_rest == bottom and whole % 2 == 1))
+}
+
+pub data Trouble { drain: Int, visits: Int, callbacks: Int, declined: Int, cause: Text, last: Int }
+
+pub fn Model.troubles(self, in_period: [Job]) -> List<Trouble> {
+  troubles = in_period.group_by(job => job.drain).map((drain, jobs) => {
+    main = jobs.max_by(job => (jobs.count(other => other.cause == job.cause), job.visited))
+      else panic("no group is empty")
+    Trouble {
+      drain,
+      visits: jobs.size,
+      callbacks: jobs.count(job => @fix_of(job) is not none),
+      declined: jobs.count(job => job.is_declined),
+      cause: main.cause,
+      last: jobs.map(job => job.visited).max() else panic("no group is empty"),
+    }
+  })
+
+  troubles.sorted_by(each => (each.visits, each.callbacks, each.last, -each.drain)).reversed()
+}
