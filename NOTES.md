@@ -1,6 +1,11 @@
 # Notes
 
 ## Open questions about the spec
+- **Should a crew's late entry need the office's approval?** Today it doesn't, so a false date can
+  move a callback onto another crew. Say that crew A has a call from 100 days ago still open, and crew B
+  visited that drain 95 days ago. If A now dates its visit 94 days ago, A's shows as `lasted` and B's
+  as `called_back`. The service can't tell that from an honest late entry, which has to stay possible,
+  and it doesn't store when or by whom a visit was entered. See rule 6.
 - **How long is the guarantee?** The spec doesn't say. It's 30 days of 24 hours, or the setting
   GUARANTEE_DAYS. Each visit keeps the length that was in force when it was recorded.
 - **Does the call or the visit have to fall within the guarantee?** Either will do. A customer who
@@ -21,8 +26,13 @@
 4. Every visit is in exactly one episode, and is counted once in a report.
 5. A crew isn't marked down for being sent to harder blockages. It's only compared with how the
    company did on the same causes.
-6. A crew can't rewrite its own figures: it records only its own calls, and can't change a record or
-   say that a customer declined. Only the owner sees the reports.
+6. A crew records only its own calls, once each, at a time between the call and now. It can't change
+   or remove a record, or say that a customer declined. Only the owner sees the reports.
+
+Rule 6 stops at what a crew reports, which is taken on trust. Its choice of `visited_at` can change its
+own verdicts and another crew's, and its choice of cause changes its expected callbacks. A callback
+that it never records isn't counted. The office's checks are `GET /calls?is_open=true` and each
+visit's `called_at` beside its `visited_at`, and it can record or correct the visit itself.
 
 ## Other rules
 - A guarantee starts at its visit's time, and is over at the very moment that it ends.
@@ -39,6 +49,8 @@
 - Crews' names, addresses, and the drain labels at one property are unique, ignoring case and spacing.
   They have up to 200 characters, and a call's problem and a visit's notes have up to 2,000.
 - Accounts, crews, properties and drains are never deleted. OWNER_TOKEN is only revoked by changing it.
+- A crew's verdicts give it the ids of other crews' visits that are linked to its own, but nothing of
+  what they found or did.
 - Calls and visits are listed with the last one entered first.
 - A report's period goes by the visit's time, includes `from` and leaves out `until`. A visit in the
   period is still charged with a callback that came after it.
@@ -46,8 +58,9 @@
   rated, and a ratio is null if no callbacks were expected.
 - The company's rate for a cause includes the crew's own visits, and is for the same period. Expected
   callbacks are rounded up to 0.0001 for each cause.
-- Crews are ranked by ratio, to two places, and then by most rated visits. Those with no ratio are last.
-- Chronic drains are ranked by visits, then callbacks, then the latest visit. Excused visits and those
-  in guarantee count. With no `from`, the period is the 365 days before `until`, or before now. It
-  lists 100 drains unless `limit` says otherwise, up to 1,000.
+- Crews are ranked by ratio, to two places, then by most rated visits, then by lowest id. Those with
+  no ratio are last.
+- Chronic drains are ranked by visits, then callbacks, then the latest visit, then lowest id. Excused
+  visits and those in guarantee count. With no `from`, the period is the 365 days before `until`, or
+  before now. It lists 100 drains unless `limit` says otherwise, up to 1,000.
 - A drain's main cause is its commonest in the period, and in a tie the most recent.

@@ -4,6 +4,7 @@ import server/access_test { Customer }
 import server/request_search
 import server/scenarios
 import server/test_db
+import server/two_worlds
 import ./scenes { new_crew, new_crew_member, new_dispatcher, new_drain, owner, with_server }
 
 with scenarios, Keys, keys.KeyChecks = scenes.test_keys()
@@ -13,15 +14,15 @@ fn set_up_crew(name: Str) -> Customer {
   (crew_id, drain_id) = (new_crew(name), new_drain("{name} Street"))
   (member, dispatcher) = (new_crew_member(crew_id), new_dispatcher())
   call_ids = [1, 2, 3].map(on => scenes.new_call(drain_id, crew_id, "2027-01-0{on}T01:00:00Z"))
-  for at in 0..2 {
+  visit_ids = [0, 1].map(at => {
     body = json.object()
       .put("visited_at", "2027-01-0{at + 1}T02:00:00Z")
       .put("cause", "roots")
       .put("method", "jetting")
       .put("advised_repair", "relining")
       .put("notes", "Found by {name}")
-    _ = member.post("/calls/{call_ids[at]}/visit", body.finish())
-  }
+    member.post("/calls/{call_ids[at]}/visit", body.finish()).int_at("id")
+  })
 
   // The test can't make these requests up by itself.
   _ = member.get("/visits?after={member.get("/visits?limit=1").text_at("next")}")
@@ -43,13 +44,36 @@ fn set_up_crew(name: Str) -> Customer {
       "PATCH DELETE /visits/:id",
     ],
     refused: [(dispatcher, "/accounts/*"), (dispatcher, "/reports/*")],
-    never_changes: [([member], "select * from call")],
+    never_changes: [
+      ([member], "select * from call"),
+      ([member], "select account::text from account"),
+      ([member], "select * from visit where id = any({visit_ids})"),
+      ([member], "select id from visit where repair_decision is not null"),
+    ],
   }
 }
 
 test "each route keeps crews apart, and keeps them out of the office's work" {
   set_time_limit(5m)
   access_test.run(with_server, set_up_crew, [:shared("GET /crews")], read_rows: test_db.rows)
+}
+
+// Its own verdict does tell a crew that someone went back.
+test "a crew can't tell what another crew found, even on a callback to its own fix" {
+  set_time_limit(5m)
+  two_worlds.run(with_server, worlds => {
+    (moles, owls) = (new_crew_member(new_crew("Moles")), new_crew_member(new_crew("Owls")))
+    drain = new_drain("12 Mill Lane")
+    _ = scenes.new_visit(drain, 1, "2027-01-01")
+    _ = scenes.new_call(drain, 1, "2027-01-09T01:00:00Z")
+    path = "/calls/{scenes.new_call(drain, 2, "2027-01-05T01:00:00Z")}/visit"
+    _ = worlds.secretly_either(
+      owner: owls,
+      outsiders: [moles],
+      () => owls.post(path, `{"cause":"roots","method":"jetting","advised_repair":"relining"}`),
+      () => owls.post(path, `{"cause":"wipes","method":"rodding","notes":"A botched job"}`),
+    )
+  })
 }
 
 test "no generated request panics or gets a 500" (seed: request_search.Seed) {

@@ -1,12 +1,11 @@
 import keys
 import tasks
 import server/scenarios { day, kill, start, wait }
-import ./scenes { new_crew, new_crew_member, new_drain, new_visit, owner, with_server }
+import ./scenes { new_crew, new_crew_member, new_drain, new_visit, outcome, owner, with_server }
 
 with scenarios, Keys, keys.KeyChecks = scenes.test_keys()
 
 fn charged_to(id: Int) -> Text { owner().get("/visits/{id}").json_at("verdict.callback_of") }
-fn outcome(id: Int) -> Text { owner().get("/visits/{id}").text_at("verdict.outcome") }
 
 test "a drain's visits are linked into episodes, apart from the next drain's" {
   with_server(() => {

@@ -64,3 +64,5 @@ pub fn new_visit(
   body = json.object().put("visited_at", "{date}T02:00:00Z").put("cause", cause)
   owner().post("/calls/{call_id}/visit", body.put("method", method).finish()).int_at("id")
 }
+
+pub fn outcome(id: Int) -> Text { owner().get("/visits/{id}").text_at("verdict.outcome") }

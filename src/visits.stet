@@ -68,7 +68,10 @@ data NewVisit is Json {
   notes: Notes = "",
 }
 
+// This is the only limit on how late a visit can be entered. See rule 6 in NOTES.md.
 fn check_time(visited_at: Moment, called_at: Moment, now: Moment) {
+  claim succeeds == (called_at <= visited_at <= now)
+
   if visited_at < called_at { fail input.invalid("visited_at", "can't be before the call") }
   if visited_at > now { fail input.invalid("visited_at", "can't be in the future") }
 }

@@ -1,7 +1,7 @@
 import keys
 import tasks
 import server/scenarios
-import ./scenes { new_call, new_crew, new_crew_member, new_drain, owner, with_server }
+import ./scenes { new_call, new_crew, new_crew_member, new_drain, outcome, owner, with_server }
 
 with scenarios, Keys, keys.KeyChecks = scenes.test_keys()
 
@@ -127,5 +127,42 @@ test "the office corrects a visit, or removes it and so reopens its call" {
     expect owner().delete("/visits/1").status() == 204
     expect owner().delete("/visits/1").status() == 404
     expect moles.post("/calls/1/visit", rodded).status() == 201
+  })
+}
+
+// This is where rule 6 in NOTES.md stops.
+test "a crew's own date for a late entry decides who's charged, until the office corrects it" {
+  with_server(() => {
+    (moles, owls_id) = (new_crew_member(new_crew("Moles")), new_crew("Owls"))
+    drain = new_drain("12 Mill Lane")
+    open_call = new_call(drain, 1, "2026-11-21T01:00:00Z")
+    owls_visit = scenes.new_visit(drain, owls_id, "2026-11-26")
+    expect outcome(owls_visit) == "lasted"
+
+    late = moles.post("/calls/{open_call}/visit", rodded_at("2026-11-27T02:00:00Z")).int_at("id")
+    expect outcome(late) == "lasted" and outcome(owls_visit) == "called_back"
+
+    // The office can see that it's dated six days after its call.
+    dispatcher = scenes.new_dispatcher()
+    expect dispatcher.get("/visits/{late}").text_at("called_at") == "2026-11-21T01:00:00.000Z"
+    true_time = `{"visited_at":"2026-11-21T02:00:00Z"}`
+    expect moles.patch("/visits/{late}", true_time).status() == 403
+    expect dispatcher.patch("/visits/{late}", true_time).status() == 200
+    expect outcome(late) == "called_back" and outcome(owls_visit) == "lasted"
+  })
+}
+
+test "a crew doesn't escape a callback just by dating its return after the guarantee" {
+  with_server(() => {
+    (moles, drain) = (new_crew_member(new_crew("Moles")), new_drain("12 Mill Lane"))
+    fix = scenes.new_visit(drain, 1, "2026-11-01")
+    call_id = new_call(drain, 1, "2026-11-21T01:00:00Z")
+
+    // It does escape for as long as it records nothing, but the office sees the open call.
+    expect outcome(fix) == "lasted"
+    expect owner().get("/calls?is_open=true").int_at("items.0.id") == call_id
+
+    expect moles.post("/calls/{call_id}/visit", rodded_at("2027-02-01T02:00:00Z")).status() == 201
+    expect outcome(fix) == "called_back"
   })
 }
