@@ -75,17 +75,39 @@ Proved, for any history of a drain:
 - A visit is charged to another exactly when that's the latest earlier one and its guarantee covers
   the visit or its call. No visit is charged with two callbacks.
 - A callback is in the episode of the visit that it's charged to, and any other visit begins one.
+  Grouping visits into episodes lists each once, under the episode that its verdict names.
 - A visit is `called_back` exactly when its guarantee is over, no repair was declined, and it has a
   callback.
-- Adding a drain to a tally counts each chosen visit once, under its group and its outcome. A
-  lasting-fix rate is the share of `lasted` among `lasted` and `called_back`, to the nearest 0.0001.
-- Given the counts for each cause, expected callbacks follow the formula above. A crew that did no
-  worse than the company on any cause never has more callbacks than expected.
+- A chronic drain's visits, callbacks, declined repairs, main cause and last visit are the period's.
 
-Checked at run time: a history is in order and of one drain. The database's constraints allow one
-visit for each call, none before its call, and one at a time on a drain.
+Proved, for any drains and crews that a report is given:
+- Splitting rows into histories loses no visit, repeats none, and never cuts a drain in two.
+- The rates report counts each visit that matches its period and filters once overall, and once under
+  its crew, its cause and its method. It counts no others, and has one line for each group with any.
+  A lasting-fix rate is the share of `lasted` among `lasted` and `called_back`, to the nearest 0.0001.
+- The crews report counts the company and the crews from the same visits, judged at the same moment.
+  Each crew has one line, whose figures come from those counts by the formula above. A crew that did
+  no worse than the company on any cause never has more callbacks than expected.
+- A ratio is actual over expected, to the nearest 0.01, and is never rounded past 1. Up to a trillion
+  callbacks, it's only null when none were expected, and then the crew had none.
+- Both rankings are in the order that NOTES.md gives, ties included, and ranking loses no line.
 
-Only tested: reading the histories from the database, choosing each report's visits and groups, the
-ratio, both rankings, the JSON, and who may see and change what. The tests compare the server with a
-plain model, try every route as each role, race writers, and check the reports on 100,000 visits
-against separate SQL. On a million visits, a report took about 2 seconds on four cores.
+The proofs are about calls that return, and stop at the database and the handlers. They don't show
+that the SQL reads the right rows, that a handler passes on every history with the period and the time
+that it should, or that the JSON says what was worked out. Nothing can show that a crew's record is
+true: it chooses its own `visited_at`, which can move a callback (rule 6 in NOTES.md).
+
+Checked at run time: rows come in order of drain and time, and a visit's time is between its call and
+now. The database's constraints allow one visit for each call, none before its call, and one at a time
+on a drain.
+
+Only tested: the SQL, the handlers and the JSON, matching stored visits to their verdicts, that an
+episode is listed in one piece, the chronic list's threshold, default period and pages, and who may
+see and change what. The tests:
+- compare verdicts, episodes and all three reports with a plain model, as visits are entered late,
+  moved, corrected and removed, customers decide, the guarantee changes and time passes
+- try every route as each role, and check that no reply to a crew depends on what another crew found
+- race writers
+- check the reports on 100,000 visits against separate SQL
+
+On a million visits, a report took about 2 seconds on four cores.
