@@ -110,4 +110,4 @@ see and change what. The tests:
 - race writers
 - check the reports on 100,000 visits against separate SQL
 
-On a million visits, a report took about 2 seconds on four cores.
+On a million visits, a report took from 2 to 5 seconds on four cores.
