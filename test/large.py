@@ -1,44 +1,13 @@
 #!/usr/bin/env python3
 """Runs the built server on a large history, and checks its reports against SQL that's written
 another way. The reports read visits in batches, which only a large table exercises."""
-import json
 import os
-import subprocess
-import time
-import urllib.request
+
+from harness import call, running_server, sql
 
 VISITS = int(os.environ.get("VISITS", 100_000))
 WORST_DRAIN_VISITS = VISITS // 20
 DRAINS = VISITS // 10
-TOKEN = "the owner's token for this script"
-
-
-def sql(statement):
-    command = ["psql", os.environ["DATABASE_URL"], "-XAtq", "-v", "ON_ERROR_STOP=1", "-c", statement]
-    return [line.split("|") for line in subprocess.check_output(command, text=True).splitlines()]
-
-
-def call(method, path, body=None):
-    request = urllib.request.Request(
-        os.environ["URL"] + path,
-        method=method,
-        data=None if body is None else json.dumps(body).encode(),
-        headers={"authorization": f"Bearer {TOKEN}", "content-type": "application/json"},
-    )
-    began = time.monotonic()
-    with urllib.request.urlopen(request, timeout=60) as reply:
-        text = reply.read()
-    print(f"{method} {path}: {len(text)} bytes in {time.monotonic() - began:.2f} s")
-    return json.loads(text) if path != "/healthz" else None
-
-
-def wait_until_up():
-    for _ in range(300):
-        try:
-            return call("GET", "/healthz")
-        except OSError:
-            time.sleep(0.1)
-    raise SystemExit("the server didn't start")
 
 
 def fill():
@@ -106,12 +75,7 @@ def check_worst_drain():
     assert len(call("GET", "/properties?address=99")["items"]) == 100
 
 
-server = subprocess.Popen([os.environ["PROGRAM"]], env={**os.environ, "OWNER_TOKEN": TOKEN})
-try:
-    wait_until_up()
+with running_server():
     fill()
     check_reports()
     check_worst_drain()
-finally:
-    server.terminate()
-    server.wait()
