@@ -108,6 +108,6 @@ see and change what. The tests:
   moved, corrected and removed, customers decide, the guarantee changes and time passes
 - try every route as each role, and check that no reply to a crew depends on what another crew found
 - race writers
-- check the reports on 100,000 visits against separate SQL
+- check the reports on 100,000 visits against separate SQL, and ask for six at once on 500,000
 
-On a million visits, a report took from 2 to 5 seconds on four cores.
+On a million visits, a report took from 2 to 5 seconds on four cores. One is given up after 60.

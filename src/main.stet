@@ -28,9 +28,15 @@ fn add_routes(edit router: http.Router<Text>) {
   calls.add_routes(edit router)
   visits.add_routes(edit router)
   episodes.add_routes(edit router)
-  rates.add_routes(edit router)
-  comparison.add_routes(edit router)
-  chronic.add_routes(edit router)
+
+  // A report reads every visit. Without a time limit of its own, it would be stopped after 250 ms
+  // of CPU time whenever its core was busy.
+  router.with(http.Options { time_limit: 60s }, reports => {
+    rates.add_routes(edit reports)
+    comparison.add_routes(edit reports)
+    chronic.add_routes(edit reports)
+  })
+
   router.health("/healthz", () => true)
 }
 
