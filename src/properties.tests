@@ -40,3 +40,14 @@ test "one pipe can't be entered twice, even by two dispatchers at once" {
     expect owner().put("/properties/{other}", bodies[0]).status() == 409
   })
 }
+
+test "an address that was pasted from a page or a message is the same as one that was typed" {
+  with_server(() => {
+    _ = new_drain("12\u{a0}Mill Lane")
+    expect owner().get("/properties?address=12%20Mill").int_at("items.size") == 1
+    for address in ["12 Mill Lane", "\u{202a}12 Mill Lane\u{202c}", "12 Mill Lane\u{200b}"] {
+      body = json.object().put("address", address).finish()
+      expect owner().post("/properties", body).status() == 409
+    }
+  })
+}
