@@ -46,8 +46,9 @@ visit's `called_at` beside its `visited_at`, and it can record or correct the vi
   drain at the same moment are taken for a double entry, and the second gets 409.
 - Once a call has a visit, only its `problem` can change. To move it to another drain or crew, remove
   the visit, correct the call, and record the visit again. It then gets today's guarantee length.
-- Crews' names, addresses, and the drain labels at one property are unique, ignoring case and spacing.
-  They have up to 200 characters, and a call's problem and a visit's notes have up to 2,000.
+- Crews' names, addresses, and the drain labels at one property are unique, ignoring case, spacing and
+  invisible characters. Duplicates that an older build let in are kept. Names have up to 200
+  characters, and a call's problem and a visit's notes have up to 2,000.
 - Accounts, crews, properties and drains are never deleted. OWNER_TOKEN is only revoked by changing it.
 - A crew's verdicts give it the ids of other crews' visits that are linked to its own, but nothing of
   what they found or did.

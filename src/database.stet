@@ -95,5 +95,31 @@ pub Migrations is db.Schema {
             check (repair_decision is null or advised_repair is not null)
         """,
     ),
+    // Earlier keys kept invisible characters, and spaces outside ASCII. A row whose new key is
+    // taken was entered twice. It keeps its old key, since only the office can say which visits go
+    // where.
+    db.step(
+      "rekey_names",
+      """
+        create function rekey(old_key text) returns text language sql
+          return normalize(btrim(regexp_replace(
+            regexp_replace(old_key,
+              '[\\u00ad\\u034f\\u061c\\u115f\\u1160\\u17b4\\u17b5\\u180b-\\u180f\\u200b-\\u200f'
+              || '\\u202a-\\u202e\\u2060-\\u206f\\u3164\\ufe00-\\ufe0f\\ufeff\\uffa0\\ufff0-\\ufff8'
+              || '\\U0001bca0-\\U0001bca3\\U0001d173-\\U0001d17a\\U000e0000-\\U000e0fff]', '', 'g'),
+            '[\\t-\\r \\u0085\\u00a0\\u1680\\u2000-\\u200a\\u2028\\u2029\\u202f\\u205f\\u3000]+',
+            ' ', 'g')));
+        update crew set name_key = rekey(name_key) where id in (
+          select min(id) from crew group by rekey(name_key)
+          having every(name_key <> rekey(name_key)));
+        update property set address_key = rekey(address_key) where id in (
+          select min(id) from property group by rekey(address_key)
+          having every(address_key <> rekey(address_key)));
+        update drain set label_key = rekey(label_key) where id in (
+          select min(id) from drain group by property_id, rekey(label_key)
+          having every(label_key <> rekey(label_key)));
+        drop function rekey
+        """,
+    ),
   ]
 }

@@ -1,0 +1,34 @@
+import json
+import keys
+import sql
+import server/db { Schema }
+import server/scenarios
+import server/test_db
+import ./main
+import ./scenes { owner }
+
+with scenarios, Keys, keys.KeyChecks = scenes.test_keys()
+
+const pasted_names: Sql = """
+  insert into crew (name, name_key) values ('Night\u{a0}Owls', 'night\u{a0}owls');
+  insert into property (address, address_key) select name, name from unnest(array[
+    '1 cafe\u{200b}\u{301}\u{a0} row \u{e0001}',
+    '2\u{a0}mill lane', '2 mill lane',
+    '3\u{a0}mill lane', '3\u{3000}mill lane']) name;
+  insert into drain (property_id, label, label_key)
+    select id, 'main\u{a0}run', 'main\u{a0}run' from property
+  """
+
+test "names that an older build stored can't be entered again, and its duplicates are kept" {
+  test_db.run(main.main, Migrations.steps[..8], inserts: [pasted_names], () => {
+    expect owner().post("/crews", `{"name":"Night Owls"}`).status() == 409
+    for address in ["1 Café Row", "2 Mill Lane", "3 Mill Lane"] {
+      body = json.object().put("address", address).finish()
+      expect owner().post("/properties", body).status() == 409
+    }
+
+    for id in 1..=5 {
+      expect owner().post("/properties/{id}/drains", `{"label":"Main run"}`).status() == 409
+    }
+  })
+}
