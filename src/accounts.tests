@@ -1,5 +1,6 @@
 import keys
-import server/scenarios { anonymous }
+import tasks
+import server/scenarios { TestClient, anonymous, wait }
 import ./scenes { new_crew, new_crew_member, new_dispatcher, owner, with_server, with_token }
 
 with scenarios, Keys, keys.KeyChecks = scenes.test_keys()
@@ -15,6 +16,28 @@ test "a token works until it's replaced or revoked" {
     expect owner().delete("/accounts/2/token").status() == 204
     expect renewed.get("/crews").status() == 401
     expect owner().post("/accounts/9/token", "").status() == 404
+  })
+}
+
+// Returns the status of a POST whose body is still arriving when account 2 loses its token.
+fn post_as_token_ends(client: TestClient, path: Str, body: Str, ended_by: Str) -> Int {
+  statuses = tasks.map_index(2, i => {
+    if i == 0 {
+      return client.with_slow_body(600ms).post(path, body).status()
+    }
+
+    wait(300ms)
+    owner().call(ended_by, "/accounts/2/token", "").status()
+  })
+
+  expect statuses[1] == if ended_by == "DELETE" { 204 } else { 201 }
+  statuses[0]
+}
+
+test "an owner can't outlast a revocation by holding back a request for a new token" {
+  with_server(() => {
+    partner = scenes.new_partner()
+    expect post_as_token_ends(partner, "/accounts/2/token", " ".repeat(20), "DELETE") == 401
   })
 }
 

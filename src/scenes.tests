@@ -32,6 +32,8 @@ fn new_account(name: Str, body: Str) -> TestClient {
   with_token(name, owner().post("/accounts/{id}/token", "").text_at("token"))
 }
 
+pub fn new_partner() -> TestClient { new_account("partner", `{"name":"Pat","role":"owner"}`) }
+
 pub fn new_dispatcher() -> TestClient {
   new_account("dispatcher", `{"name":"Dee","role":"dispatcher"}`)
 }
