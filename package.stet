@@ -9,3 +9,6 @@ limits src/main.stet
   only src/access may use server/tables
   only src/stored_histories may use src/access.every_visit
   nobody may use db.unchecked
+
+  // The library's callers don't check that a token still works when a handler runs.
+  nobody may use http.SignedIn.admit, http.MaybeStaff.admit, http.Staff.admit, verbs.HasRole.admit

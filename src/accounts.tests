@@ -41,6 +41,23 @@ test "an owner can't outlast a revocation by holding back a request for a new to
   })
 }
 
+test "nobody's write begins once their token has been revoked or replaced" {
+  (role, ended_by) = (each(Role.all), each("DELETE", "POST"))
+  with_server(() => {
+    _ = scenes.new_call(scenes.new_drain("12 Mill Lane"), new_crew("Moles"), "2027-02-01T01:00:00Z")
+    (client, path, body) = match role {
+      :crew => (new_crew_member(1), "/calls/1/visit", `{"cause":"roots","method":"jetting"}`)
+      :dispatcher => (new_dispatcher(), "/properties", `{"address":"3 High Street"}`)
+      :owner => (scenes.new_partner(), "/crews", `{"name":"Night Owls"}`)
+    }
+
+    expect post_as_token_ends(client, path, body, ended_by) == 401
+
+    // This would be a duplicate if anything had been saved.
+    expect owner().post(path, body).status() == 201
+  })
+}
+
 test "only an owner manages accounts and crews" {
   with_server(() => {
     for client in [new_dispatcher(), new_crew_member(new_crew("Moles"))] {
