@@ -28,6 +28,7 @@
    company did on the same causes.
 6. A crew records only its own calls, once each, at a time between the call and now. It can't change
    or remove a record, or say that a customer declined. Only the owner sees the reports.
+7. No write begins with a token that has been revoked or replaced, even if its request was sent first.
 
 Rule 6 stops at what a crew reports, which is taken on trust. Its choice of `visited_at` can change its
 own verdicts and another crew's, and its choice of cause changes its expected callbacks. A callback

@@ -1,11 +1,13 @@
 // Who is calling, and which rows they may reach. A statement takes each table from one of these
 // functions, so a handler can't forget the rule.
 
+import error
 import json { Json }
 import keys
 import sql { Row }
 import server/auth
-import server/http { MaybeStaff, Staff }
+import server/db { Tx }
+import server/http { MaybeStaff, SignedIn, Staff }
 import server/row_ids
 import server/tables
 import server/verbs
@@ -20,34 +22,76 @@ import ./work { Decision }
 pub type Role = crew | dispatcher | owner
 pub Role is Json, Row
 
-// A handler's first parameter is one of these.
-pub type User = MaybeStaff<Text>  // Anyone who's signed in
-pub type Office = Staff<Text>     // A dispatcher or an owner
-pub type Owner = verbs.HasRole<Text, owner_rank>
-
 pub const office_rank = Int(Role.dispatcher)
-const owner_rank = 2  // A type's argument has to be a plain number.
-expect owner_rank == Int(Role.owner)
 
 // A migration adds this account.
-const first_owner_id: Str = "1"
+const first_owner_id = 1
+
+// Who sent a request, and with which stored token. OWNER_TOKEN has no hash.
+pub type Identity { account_id: Int, token_hash: [u8; 32]? }
+
+fn account_name(identity: Identity) -> Text { "{identity.account_id}" }
 
 data TokenHolder is Row { id: Int, role: Role }
 
 // The first owner's token is a setting. Every other is stored, as its hash.
-pub fn sign_in(request: http.SignInRequest, owner_token: keys.Key) -> auth.SignIn<Text> {
+pub fn sign_in(request: http.SignInRequest, owner_token: keys.Key) -> auth.SignIn<Identity> {
   proof = auth.verify_key("OWNER_TOKEN", request.bearer(), owner_token) catch e {
     return auth.key_unavailable(e)
   }
 
   if proof is not none {
-    return auth.by_proof_lookup(proof, _ => :found(copy first_owner_id, owner_rank))
+    first = Identity { account_id: first_owner_id, token_hash: none }
+    return auth.by_proof_lookup_with_id(proof, _ => :found(first, Int(Role.owner)), account_name)
   }
 
-  auth.by_hash(request.bearer(), hash => {
-    holder = Accounts.whole().find_by_token<TokenHolder>("token_hash", hash) else return :unknown
-    :found("{holder.id}", Int(holder.role))
-  })
+  auth.by_hash_with_id(request.bearer(), find_holder, account_name)
+}
+
+fn find_holder(hash: [u8; 32]) -> auth.LookupResult<Identity> {
+  holder = Accounts.whole().find_by_token<TokenHolder>("token_hash", hash) else return :unknown
+  :found(Identity { account_id: holder.id, token_hash: hash }, Int(holder.role))
+}
+
+// `sign_in` runs before the body has arrived, so the token may have been revoked or replaced since.
+fn check_token(edit tx: Tx, identity: Identity) {
+  hash = identity.token_hash else return
+  if tx.one<Int>("select id from {Accounts.rows()} where token_hash = {hash}") is none {
+    fail error.new(401, code: "token_revoked")
+  }
+}
+
+// A handler's first parameter is one of these.
+pub check User { account_id: Int, office: Office? }  // Anyone who's signed in
+pub check Office {}                                  // A dispatcher or an owner
+pub check Owner {}
+
+pub User is verbs.Caller<Identity> {
+  checks = ["token"]
+
+  fn admit(take by: MaybeStaff<Identity>, _given: (), edit tx: Tx) -> User {
+    check_token(edit tx, by.caller.id)
+    User { account_id: by.caller.id.account_id, office: by.staff.map(_ => Office {}) }
+  }
+}
+
+pub Office is verbs.Caller<Identity> {
+  checks = ["token"]
+
+  fn admit(take by: Staff<Identity>, _given: (), edit tx: Tx) -> Office {
+    check_token(edit tx, by.id)
+    Office {}
+  }
+}
+
+pub Owner is verbs.Caller<Identity> {
+  checks = ["token"]
+  role = Int(Role.owner)
+
+  fn admit(take by: SignedIn<Identity>, _given: (), edit tx: Tx) -> Owner {
+    check_token(edit tx, by.id)
+    Owner {}
+  }
 }
 
 // ## Accounts
@@ -80,8 +124,7 @@ pub fn crews() -> sql.Rows<Crews> { Crews.rows().read_only() }
 data CrewId is Row { crew_id: Int? }
 
 fn crew_of(user: User) -> sql.Rows<CrewId> {
-  account_id = user.caller.id.to_int() else panic("sign_in gives every caller a numeric id")
-  "select crew_id from {Accounts.rows()} where id = {account_id}"
+  "select crew_id from {Accounts.rows()} where id = {user.account_id}"
 }
 
 // ## Properties and drains
@@ -127,7 +170,7 @@ pub fn described_calls(_: Office) -> sql.Rows<Call> { describe(Calls.rows().read
 
 // A crew sees only the calls that are assigned to it.
 pub fn calls_seen_by(user: User) -> sql.Rows<Call> {
-  if user.staff is some(office) { return described_calls(office) }
+  if user.office is some(office) { return described_calls(office) }
   describe(
     Calls.rows().read_only().where("crew_id = (select own.crew_id from {crew_of(user)} own)")
   )
@@ -162,7 +205,7 @@ pub fn visits_seen_by(user: User) -> sql.Rows<Visits> { visits_to_record(user).r
 
 // A crew can't add a visit in another's name.
 pub fn visits_to_record(user: User) -> sql.Writable<Visits, sql.Everyone> {
-  if user.staff is not none { return Visits.rows() }
+  if user.office is not none { return Visits.rows() }
   Visits.rows().restrict_to("crew_id = (select own.crew_id from {crew_of(user)} own)")
 }
 

@@ -13,7 +13,7 @@ import ./crews
 import ./input { Paging }
 import ./properties { Drain }
 
-pub fn add_routes(edit router: http.Router<Text>) {
+pub fn add_routes(edit router: http.Router<access.Identity>) {
   router.read("GET /calls", list_calls)
   router.change("POST /calls", add_call)
   router.query("GET /calls/:id", show_call)

@@ -13,7 +13,7 @@ import ./period { Period }
 import ./stored_histories
 import ./work { Cause }
 
-pub fn add_routes(edit router: http.Router<Text>) {
+pub fn add_routes(edit router: http.Router<access.Identity>) {
   router.read("GET /reports/chronic-drains", report)
 }
 

@@ -13,7 +13,9 @@ import ./tally { Tally }
 import ./verdicts { Outcome }
 import ./work { Cause }
 
-pub fn add_routes(edit router: http.Router<Text>) { router.read("GET /reports/crews", report) }
+pub fn add_routes(edit router: http.Router<access.Identity>) {
+  router.read("GET /reports/crews", report)
+}
 
 data CauseLine is Json { cause: Cause, rated: Int, actual: Int, expected: Callbacks }
 

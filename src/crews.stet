@@ -10,7 +10,7 @@ import ./access { Crews, Owner, User }
 import ./input { Paging }
 import ./names { Name }
 
-pub fn add_routes(edit router: http.Router<Text>) {
+pub fn add_routes(edit router: http.Router<access.Identity>) {
   router.read("GET /crews", list_crews)
   router.change("POST /crews", add_crew)
 }

@@ -11,7 +11,7 @@ import ./stored_histories
 import ./verdicts { Verdict }
 import ./visits { VisitRecord }
 
-pub fn add_routes(edit router: http.Router<Text>) {
+pub fn add_routes(edit router: http.Router<access.Identity>) {
   router.query("GET /drains/:id/episodes", list_episodes)
 }
 

@@ -21,7 +21,7 @@ import ./properties
 import ./rates
 import ./visits
 
-fn add_routes(edit router: http.Router<Text>) {
+fn add_routes(edit router: http.Router<access.Identity>) {
   crews.add_routes(edit router)
   accounts.add_routes(edit router)
   properties.add_routes(edit router)

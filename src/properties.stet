@@ -11,7 +11,7 @@ import ./access { Drains, Office, Properties }
 import ./input { Paging }
 import ./names { Name }
 
-pub fn add_routes(edit router: http.Router<Text>) {
+pub fn add_routes(edit router: http.Router<access.Identity>) {
   router.read("GET /properties", list_properties)
   router.change("POST /properties", add_property)
   router.query("GET /properties/:id", show_property)

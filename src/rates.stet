@@ -12,7 +12,9 @@ import ./stored_histories
 import ./tally { Counts, Rate, Tally }
 import ./work { Cause, Method }
 
-pub fn add_routes(edit router: http.Router<Text>) { router.read("GET /reports/rates", report) }
+pub fn add_routes(edit router: http.Router<access.Identity>) {
+  router.read("GET /reports/rates", report)
+}
 
 // These cross one grouping with another. With a cause, `by_method` shows what works on that cause.
 data Filter is http.Query { crew_id: Int?, cause: Cause?, method: Method? }

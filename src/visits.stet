@@ -16,7 +16,7 @@ import ./history { GuaranteeDays }
 import ./input { Paging }
 import ./work { Cause, Decision, Method, Repair }
 
-pub fn add_routes(edit router: http.Router<Text>) {
+pub fn add_routes(edit router: http.Router<access.Identity>) {
   router.change("POST /calls/:id/visit", record_visit)
   router.query("GET /visits", list_visits)
   router.query("GET /visits/:id", show_visit)
