@@ -19,6 +19,13 @@ test "a token works until it's replaced or revoked" {
   })
 }
 
+test "the owner isn't told that OWNER_TOKEN was revoked, since only its setting can do that" {
+  with_server(() => {
+    refused = owner().delete("/accounts/1/token")
+    expect refused.status() == 409 and refused.text_at("code") == "token_is_a_setting"
+  })
+}
+
 // Returns the status of a POST whose body is still arriving when account 2 loses its token.
 fn post_as_token_ends(client: TestClient, path: Str, body: Str, ended_by: Str) -> Int {
   statuses = tasks.map_index(2, i => {
