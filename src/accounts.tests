@@ -26,6 +26,42 @@ test "the owner isn't told that OWNER_TOKEN was revoked, since only its setting 
   })
 }
 
+type AccountId = Int where 1 <= it <= 4
+type TokenChange = issue(AccountId) | revoke(AccountId)
+type TokenChanges = List<TokenChange> where it.size <= 6
+
+test "the tokens that work are just those that the replies say do" (changes: TokenChanges) {
+  with_server(() => {
+    var clients: List<TestClient> = [
+      owner(),
+      scenes.new_partner(),
+      new_dispatcher(),
+      new_crew_member(new_crew("Moles")),
+    ]
+
+    // For each account that has a token, the position of the client that holds it.
+    var holders = Map.of_pairs([(1, 0), (2, 1), (3, 2), (4, 3)])
+    for change in changes {
+      match change {
+        :issue(id) => {
+          reply = owner().post("/accounts/{id}/token", "")
+          if reply.status() == 201 {
+            holders[id] = clients.size
+            clients.push(with_token("renewed", reply.text_at("token")))
+          }
+        }
+        :revoke(id) => if owner().delete("/accounts/{id}/token").status() == 204 {
+          _ = holders.swap_remove(id)
+        }
+      }
+
+      for at, client in clients {
+        expect client.get("/crews").status() == if holders.values().has(at) { 200 } else { 401 }
+      }
+    }
+  })
+}
+
 // Returns the status of a POST whose body is still arriving when account 2 loses its token.
 fn post_as_token_ends(client: TestClient, path: Str, body: Str, ended_by: Str) -> Int {
   statuses = tasks.map_index(2, i => {
