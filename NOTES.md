@@ -50,7 +50,8 @@ visit's `called_at` beside its `visited_at`, and it can record or correct the vi
 - Crews' names, addresses, and the drain labels at one property are unique, ignoring case, spacing and
   invisible characters. Duplicates that an older build let in are kept. Names have up to 200
   characters, and a call's problem and a visit's notes have up to 2,000.
-- Accounts, crews, properties and drains are never deleted. OWNER_TOKEN is only revoked by changing it.
+- Accounts, crews, properties and drains are never deleted.
+- OWNER_TOKEN is only revoked by changing it. A request to replace or revoke account 1's token gets 409.
 - A crew's verdicts give it the ids of other crews' visits that are linked to its own, but nothing of
   what they found or did.
 - Calls and visits are listed with the last one entered first.

@@ -25,7 +25,7 @@ pub Role is Json, Row
 pub const office_rank = Int(Role.dispatcher)
 
 // A migration adds this account.
-const first_owner_id = 1
+pub const first_owner_id = 1
 
 // Who sent a request, and with which stored token. OWNER_TOKEN has no hash.
 pub type Identity { account_id: Int, token_hash: [u8; 32]? }

@@ -1,4 +1,5 @@
 // The owner adds accounts, and hands out and revokes their tokens.
+import error
 import json { Json }
 import sql { Row }
 import server/auth
@@ -40,15 +41,19 @@ fn add_account(owner: Owner, edit tx: Tx, new: NewAccount) -> Created<Account> {
     """)))
 }
 
-// The account's last token stops working.
 fn replace_token(owner: Owner, edit tx: Tx, id: Int) -> http.Response {
   token = auth.new_token()
-  tx.must_change(
-    "update {access.all_accounts(owner)} set token_hash = {token.hash} where id = {id}"
-  )
+  set_token(owner, edit tx, id, token.hash)
   http.json_with_token(201, "token", token)
 }
 
-fn revoke_token(owner: Owner, edit tx: Tx, id: Int) {
-  tx.must_change("update {access.all_accounts(owner)} set token_hash = null where id = {id}")
+fn revoke_token(owner: Owner, edit tx: Tx, id: Int) { set_token(owner, edit tx, id, none) }
+
+// The account's last token stops working.
+fn set_token(owner: Owner, edit tx: Tx, id: Int, hash: [u8; 32]?) {
+  if id == access.first_owner_id {
+    fail error.conflict("Change the setting OWNER_TOKEN instead.", code: "token_is_a_setting")
+  }
+
+  tx.must_change("update {access.all_accounts(owner)} set token_hash = {hash} where id = {id}")
 }

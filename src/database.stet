@@ -121,5 +121,18 @@ pub Migrations is db.Schema {
         drop function rekey
         """,
     ),
+    // The first account's only token is OWNER_TOKEN. One that was stored for it moves to an account
+    // of its own, where it still works and can be revoked.
+    db.step(
+      "move_first_owners_stored_token",
+      """
+        with moved as (
+          update account set token_hash = null from account was
+          where account.id = 1 and was.id = 1 and was.token_hash is not null
+          returning was.token_hash)
+        insert into account (name, role, token_hash)
+          select 'owner (issued token)', 'owner', token_hash from moved
+        """,
+    ),
   ]
 }

@@ -32,3 +32,13 @@ test "names that an older build stored can't be entered again, and its duplicate
     }
   })
 }
+
+test "a token that an older build stored for the first owner works until it's revoked" {
+  issued: Sql = "update account set token_hash = sha256('a token that was issued') where id = 1"
+  test_db.run(main.main, Migrations.steps[..9], inserts: [issued], () => {
+    holder = scenes.with_token("holder", "a token that was issued")
+    expect holder.get("/accounts").int_at("items.size") == 2
+    expect owner().delete("/accounts/2/token").status() == 204
+    expect holder.get("/accounts").status() == 401
+  })
+}
