@@ -128,3 +128,15 @@ test "a crew's account names a real crew, and no other account names one" {
     }
   })
 }
+
+test "while the database is down nobody is let in, told that their token is bad, or sent a report" {
+  with_server(() => {
+    clients = [owner(), scenes.new_partner()]
+    scenarios.set_peer("sql", :down)
+    for client in clients { expect client.get("/reports/rates").status() == 503 }
+
+    scenarios.set_peer("sql", :ok)
+    wait(10s)
+    for client in clients { expect client.get("/reports/rates").status() == 200 }
+  })
+}
