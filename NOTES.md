@@ -6,6 +6,17 @@
   visited that drain 95 days ago. If A now dates its visit 94 days ago, A's shows as `lasted` and B's
   as `called_back`. The service can't tell that from an honest late entry, which has to stay possible,
   and it doesn't store when or by whom a visit was entered. See rule 6.
+- **Should a cause that only one crew faces count in its ratio?** Today it does. The crew is then
+  compared with itself, which draws its ratio toward 1. So the best crew on grease can lose first place
+  by taking all the roots, and the worst can score 1.00 by giving each visit a cause that no other crew
+  uses. Leaving such causes out would stop the first, but leave that work unjudged. See rule 5.
+- **Should a call that's still open keep the last fix out of the rates?** Today it doesn't. The fix
+  shows as `lasted` once its guarantee ends, though the customer rang in time. It stays so if the next
+  visit is for another call, made after the guarantee. Holding it out would let a forgotten call hide
+  a good fix.
+- **Should changing the advised repair clear the customer's decision?** Today it doesn't, since the
+  change is taken for a correction. So a visit stays excused under advice that the customer may never
+  have heard, unless the office changes the decision too.
 - **How long is the guarantee?** The spec doesn't say. It's 30 days of 24 hours, or the setting
   GUARANTEE_DAYS. Each visit keeps the length that was in force when it was recorded.
 - **Does the call or the visit have to fall within the guarantee?** Either will do. A customer who
@@ -24,8 +35,8 @@
 2. A crew isn't blamed when the customer declined the repair that it advised.
 3. A visit whose guarantee is still running stays out of the rates, even if it has already failed.
 4. Every visit is in exactly one episode, and is counted once in a report.
-5. A crew isn't marked down for being sent to harder blockages. It's only compared with how the
-   company did on the same causes.
+5. A crew is only compared with how the company did on the same causes. If it did no worse on any of
+   them, its ratio isn't over 1, however hard they were. Its rank can still depend on its mix of causes.
 6. A crew records only its own calls, once each, at a time between the call and now. It can't change
    or remove a record, or say that a customer declined. Only the owner sees the reports.
 7. No write begins with a token that has been revoked or replaced, even if its request was sent first.
@@ -40,8 +51,7 @@ visit's `called_at` beside its `visited_at`, and it can record or correct the vi
 - A call isn't a callback until its visit is recorded. So a late entry or a correction can change the
   report for a past period.
 - A visit that's both in guarantee and declined shows as `in_guarantee` until the guarantee ends.
-- Advice that was accepted, or has no answer yet, excuses nothing. Correcting the advised repair keeps
-  the customer's decision, unless the correction changes that too.
+- Advice that was accepted, or has no answer yet, excuses nothing.
 - A call has at most one visit, which is the assigned crew's. A second trip needs a second call.
 - A call or a visit can't be in the future, and a visit can't be before its call. Two visits to one
   drain at the same moment are taken for a double entry, and the second gets 409.

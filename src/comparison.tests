@@ -56,3 +56,30 @@ test "crews with the same ratio are ranked by most rated visits, and then the ol
       == ["1.00", "1.00", "1.00", "null", "null"]
   })
 }
+
+fn ranking() -> List<Text> {
+  report = owner().get("/reports/crews")
+  List.filled_by(report.int_at("crews.size"), at => {
+    "{report.text_at("crews.{at}.name")} {report.json_at("crews.{at}.ratio")}"
+  })
+}
+
+// This is where rule 5 in NOTES.md stops.
+test "a crew that's alone on a hard cause is drawn toward a ratio of 1, and can lose its place" {
+  with_server(() => {
+    (best, next, worst) = (new_crew("Best"), new_crew("Next"), new_crew("Worst"))
+    for (crew, callbacks) in [(best, 0), (next, 1), (worst, 3)] {
+      drain = new_drain("{crew} Mill Lane")
+      for at in 0..4 {
+        date = if at <= callbacks { "2026-01-1{at}" } else { "2026-0{3 * at}-01" }
+        _ = new_visit(drain, crew, date)
+      }
+    }
+
+    expect ranking() == ["Best 0.00", "Next 0.75", "Worst 2.25"]
+
+    drain = new_drain("3 High Street")
+    for at in 0..8 { _ = new_visit(drain, best, "2026-01-1{at}", "roots") }
+    expect ranking() == ["Next 0.75", "Best 0.84", "Worst 2.25"]
+  })
+}
