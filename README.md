@@ -45,7 +45,7 @@ owner. Bodies are JSON, a field in brackets is optional, and a time is RFC 3339 
 | Route | Who | Takes |
 |-|-|-|
 | `POST /accounts`, `GET /accounts` | Owner | `name`, `role` (`crew`, `dispatcher` or `owner`), and `crew_id` for a crew |
-| `POST`, `DELETE /accounts/:id/token` | Owner | Nothing. It issues a token in place of the last, or revokes it |
+| `POST`, `DELETE /accounts/:id/token` | Owner | Nothing. It issues a token in place of the last, or revokes it. Account 1's is OWNER_TOKEN, and gets 409 |
 | `POST /crews` | Owner | `name` |
 | `GET /crews` | All | |
 | `POST /properties`, `PUT /properties/:id` | Office | `address` |
@@ -82,8 +82,10 @@ Proved, for any history of a drain:
 
 Proved, for any drains and crews that a report is given:
 - Splitting rows into histories loses no visit, repeats none, and never cuts a drain in two.
+  Passing on the last drain, once the rows have ended, is only tested.
 - The rates report counts each visit that matches its period and filters once overall, and once under
   its crew, its cause and its method. It counts no others, and has one line for each group with any.
+  That it's given every crew's name, without which a crew has no line, is only tested.
   A lasting-fix rate is the share of `lasted` among `lasted` and `called_back`, to the nearest 0.0001.
 - The crews report counts the company and the crews from the same visits, judged at the same moment.
   Each crew has one line, whose figures come from those counts by the formula above. A crew that did
@@ -101,13 +103,13 @@ Checked at run time: rows come in order of drain and time, and a visit's time is
 now. The database's constraints allow one visit for each call, none before its call, and one at a time
 on a drain.
 
-Only tested: the SQL, the handlers and the JSON, matching stored visits to their verdicts, that an
-episode is listed in one piece, the chronic list's threshold, default period and pages, and who may
-see and change what. The tests:
+Only tested: the SQL, the handlers and the JSON, grouping stored visits by drain and matching them to
+their verdicts, that an episode is listed in one piece, the chronic list's threshold, default period
+and pages, which names count as the same, and who may see and change what. The tests:
 - compare verdicts, episodes and all three reports with a plain model, as visits are entered late,
   moved, corrected and removed, customers decide, the guarantee changes and time passes
 - try every route as each role, and check that no reply to a crew depends on what another crew found
-- race writers
+- race writers, and revoke tokens while their requests are arriving
 - check the reports on 100,000 visits against separate SQL, and ask for six at once on 500,000
 
-On a million visits, a report took from 2 to 5 seconds on four cores. One is given up after 60.
+On a million visits, a report took from 2 to 5 seconds on four cores. Its time limit is 60 seconds.
