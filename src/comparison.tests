@@ -64,22 +64,25 @@ fn ranking() -> List<Text> {
   })
 }
 
-// This is where rule 5 in NOTES.md stops.
-test "a crew that's alone on a hard cause is drawn toward a ratio of 1, and can lose its place" {
-  with_server(() => {
-    (best, next, worst) = (new_crew("Best"), new_crew("Next"), new_crew("Worst"))
-    for (crew, callbacks) in [(best, 0), (next, 1), (worst, 3)] {
-      drain = new_drain("{crew} Mill Lane")
-      for at in 0..4 {
-        date = if at <= callbacks { "2026-01-1{at}" } else { "2026-0{3 * at}-01" }
-        _ = new_visit(drain, crew, date)
-      }
-    }
+// Best, Next and Worst each make four visits to a drain of their own, with 0, 1 and 3 callbacks.
+fn add_three_crews(worsts_cause: Str) {
+  for (name, cause, dates) in [
+    ("Best", "grease", ["01-10", "03-01", "06-01", "09-01"]),
+    ("Next", "grease", ["01-10", "01-11", "06-01", "09-01"]),
+    ("Worst", worsts_cause, ["01-10", "01-11", "01-12", "01-13"]),
+  ] {
+    (crew, drain) = (new_crew(name), new_drain("{name} Lane"))
+    for date in dates { _ = new_visit(drain, crew, "2026-{date}", cause) }
+  }
+}
 
+test "a crew keeps its place when it takes all of a hard cause" {
+  with_server(() => {
+    add_three_crews("grease")
     expect ranking() == ["Best 0.00", "Next 0.75", "Worst 2.25"]
 
     drain = new_drain("3 High Street")
-    for at in 0..8 { _ = new_visit(drain, best, "2026-01-1{at}", "roots") }
-    expect ranking() == ["Next 0.75", "Best 0.84", "Worst 2.25"]
+    for at in 0..8 { _ = new_visit(drain, 1, "2026-01-1{at}", "roots") }
+    expect ranking() == ["Best 0.00", "Next 0.75", "Worst 2.25"]
   })
 }
