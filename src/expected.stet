@@ -55,6 +55,20 @@ pub fn Standing.ratio(self) -> Ratio? {
   Ratio.from_ratio(@actual * 10_000, @expected.units, :half_even)
 }
 
+// ## A crew isn't marked down for being sent to harder blockages
+
+// However a crew's fixes turned out on a cause that it alone faced, its ratio is what it would be
+// without that cause.
+pub proof fn unshared_work_has_no_effect(caseloads: [Caseload], at: Size) {
+  require at < caseloads.size and rated(caseloads[at].own) == rated(caseloads[at].company)
+  claim standing(caseloads).ratio() == standing(caseloads.without(at)).ratio()
+}
+
+pub proof fn no_worse_is_never_over_one(caseloads: [Caseload]) {
+  require caseloads.all(load => is_no_worse(load))
+  claim if standing(caseloads).ratio() is some(ratio) { ratio <= 1 }
+}
+
 // ## The rules in README.md's words
 
 // In units of 0.0001, it's the crew's rated visits times the company's callback rate.
