@@ -6,10 +6,6 @@
   visited that drain 95 days ago. If A now dates its visit 94 days ago, A's shows as `lasted` and B's
   as `called_back`. The service can't tell that from an honest late entry, which has to stay possible,
   and it doesn't store when or by whom a visit was entered. See rule 6.
-- **Should a cause that only one crew faces count in its ratio?** Today it does. The crew is then
-  compared with itself, which draws its ratio toward 1. So the best crew on grease can lose first place
-  by taking all the roots, and the worst can score 1.00 by giving each visit a cause that no other crew
-  uses. Leaving such causes out would stop the first, but leave that work unjudged. See rule 5.
 - **Should a call that's still open keep the last fix out of the rates?** Today it doesn't. The fix
   shows as `lasted` once its guarantee ends, though the customer rang in time. It stays so if the next
   visit is for another call, made after the guarantee. Holding it out would let a forgotten call hide
@@ -35,8 +31,9 @@
 2. A crew isn't blamed when the customer declined the repair that it advised.
 3. A visit whose guarantee is still running stays out of the rates, even if it has already failed.
 4. Every visit is in exactly one episode, and is counted once in a report.
-5. A crew is only compared with how the company did on the same causes. If it did no worse on any of
-   them, its ratio isn't over 1, however hard they were. Its rank can still depend on its mix of causes.
+5. A crew isn't marked down for being sent to harder blockages. How its fixes turned out on a cause
+   that it alone faced has no effect on its ratio, and if it did no worse than the company on any
+   cause, its ratio isn't over 1.
 6. A crew records only its own calls, once each, at a time between the call and now. It can't change
    or remove a record, or say that a customer declined. Only the owner sees the reports.
 7. No write begins with a token that has been revoked or replaced, even if its request was sent first.
@@ -68,7 +65,7 @@ visit's `called_at` beside its `visited_at`, and it can record or correct the vi
 - A report's period goes by the visit's time, includes `from` and leaves out `until`. A visit in the
   period is still charged with a callback that came after it.
 - The rates report leaves out a crew, a cause or a method with no visits. A rate is null if nothing is
-  rated, and a ratio is null if no callbacks were expected.
+  rated.
 - The company's rate for a cause includes the crew's own visits, and is for the same period. Expected
   callbacks are rounded up to 0.0001 for each cause.
 - Crews are ranked by ratio, to two places, then by most rated visits, then by lowest id. Those with

@@ -15,8 +15,20 @@ one outcome, and only the last two count toward a rate:
 | `lasted` | None is |
 
 A crew's **expected** callbacks are its rated visits for each cause, times the whole company's
-callback rate for that cause. A `ratio` of actual to expected under 1 is better than the company.
-Look at `rated` too, since a ratio from a few visits says little. NOTES.md has the finer rules.
+callback rate for that cause. That rate includes the crew's own visits, so the more of a cause it
+takes, the more it's compared with itself. Each `by_cause` line therefore has a **weight**: the share
+of that cause's rated visits in the period that *other* crews made, rounded up to 0.01.
+
+A crew's `ratio` is the sum of weight × actual over its causes, divided by the sum of weight ×
+expected, from the figures as shown. It's null if the divisor is 0, and under 1 is better than the
+company. The crew's own `rated`, `actual` and `expected` aren't weighted. The ratio has limits:
+- Work that one crew alone faces has a weight of 0, and isn't judged, however well or badly it went.
+- A rank can still depend on a crew's mix of shared causes.
+- A recorded cause is taken on trust. A crew can keep visits out of its ratio by giving them a cause
+  that no other crew uses, so look at the lines with a low weight.
+- A ratio from a few visits says little, so look at `rated` too.
+
+NOTES.md has the finer rules.
 
 ## Running it
 Build it with `stet build`, and give it an empty database on Postgres 14 or later.
@@ -88,10 +100,13 @@ Proved, for any drains and crews that a report is given:
   That it's given every crew's name, without which a crew has no line, is only tested.
   A lasting-fix rate is the share of `lasted` among `lasted` and `called_back`, to the nearest 0.0001.
 - The crews report counts the company and the crews from the same visits, judged at the same moment.
-  Each crew has one line, whose figures come from those counts by the formula above. A crew that did
-  no worse than the company on any cause never has more callbacks than expected.
-- A ratio is actual over expected, to the nearest 0.01, and is never rounded past 1. Up to a trillion
-  callbacks, it's only null when none were expected, and then the crew had none.
+  Each crew has one line, whose figures and weights come from those counts by the formulas above.
+- A crew that did no worse than the company on any cause never has more callbacks than expected, or
+  a ratio over 1. Its counts for a cause on which no other crew has a rated visit leave its ratio just
+  as it would be without them.
+- A ratio is weighted actual over weighted expected, to the nearest 0.01, and is never rounded past 1.
+  Up to a trillion callbacks, it's only null when the divisor is 0, and then the crew had no callback
+  on a cause that it shared.
 - Both rankings are in the order that NOTES.md gives, ties included, and ranking loses no line.
 
 The proofs are about calls that return, and stop at the database and the handlers. They don't show

@@ -5,7 +5,7 @@ import server/verbs { Verbs }
 import ./access { Owner }
 import ./clock
 import ./crews
-import ./expected { Callbacks, Caseload, Ratio }
+import ./expected { Callbacks, Caseload, Ratio, Weight }
 import ./history { History }
 import ./period { Period }
 import ./stored_histories
@@ -17,7 +17,13 @@ pub fn add_routes(edit router: http.Router<access.Identity>) {
   router.read("GET /reports/crews", report)
 }
 
-data CauseLine is Json { cause: Cause, rated: Int, actual: Int, expected: Callbacks }
+data CauseLine is Json {
+  cause: Cause,
+  rated: Int,
+  actual: Int,
+  expected: Callbacks,
+  weight: Weight,
+}
 
 data CrewLine {
   crew_id: Int,
@@ -106,7 +112,24 @@ fn Totals.crew_line(self, crew_id: Int, name: Str) -> CrewLine {
       company: @company.get(cause),
     })
 
+  by_cause = caseloads.map(load => CauseLine {
+    cause: load.cause,
+    rated: load.own.rated(),
+    actual: load.own.called_back,
+    expected: load.expected(),
+    weight: load.weight(),
+  })
+
+  prove by_cause.map(part => part.cause)
+    == Cause.all.filter(cause => expected.rated(@by_crew.get((crew_id, cause))) > 0)
+
   standing = expected.standing(caseloads)
+
+  // The ratio comes from the figures as they're shown.
+  prove standing.weighted.actual.units == by_cause.sum(part => part.weight.units * part.actual)
+  prove standing.weighted.expected.units
+    == by_cause.sum(part => part.weight.units * part.expected.units)
+
   CrewLine {
     crew_id,
     name,
@@ -114,12 +137,7 @@ fn Totals.crew_line(self, crew_id: Int, name: Str) -> CrewLine {
     actual: standing.actual,
     expected: standing.expected,
     ratio: standing.ratio(),
-    by_cause: caseloads.map(load => CauseLine {
-      cause: load.cause,
-      rated: load.own.rated(),
-      actual: load.own.called_back,
-      expected: load.expected(),
-    }),
+    by_cause,
   }
 }
 
@@ -135,11 +153,16 @@ spec fn Totals.is_shown_by(self, line: CrewLine) -> Bool {
       part.rated == expected.rated(own)
         and part.actual == own.called_back
         and expected.is_expected(part.expected, own, @company.get(part.cause))
+        and expected.is_weight(part.weight, own, @company.get(part.cause))
     })
     and line.rated == line.by_cause.sum(part => part.rated)
     and line.actual == line.by_cause.sum(part => part.actual)
     and line.expected.units == line.by_cause.sum(part => part.expected.units)
-    and expected.is_ratio(line.ratio, line.actual, line.expected)
+    and expected.is_ratio(
+      line.ratio,
+      line.by_cause.sum(part => part.weight.units * part.actual),
+      line.by_cause.sum(part => part.weight.units * part.expected.units),
+    )
 }
 
 // No crew is listed below one that it beats.

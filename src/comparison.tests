@@ -21,11 +21,11 @@ test "crews are ranked by actual against expected callbacks, and not by their pl
 
     report = owner().get("/reports/crews")
     expect [0, 1, 2].map(at => report.int_at("crews.{at}.crew_id")) == [hard, easy, idle]
-    expect [0, 1, 2].map(at => report.json_at("crews.{at}.ratio")) == ["0.89", "1.33", "null"]
+    expect [0, 1, 2].map(at => report.json_at("crews.{at}.ratio")) == ["0.00", "1.33", "null"]
     expect report.int_at("crews.0.rated") == 4 and report.int_at("crews.0.actual") == 2
     expect report.json_at("crews.0.expected") == "2.2500"
     expect report.json_at("crews.1.by_cause")
-      == `[{"cause":"grease","rated":3,"actual":1,"expected":0.7500}]`
+      == `[{"cause":"grease","rated":3,"actual":1,"expected":0.7500,"weight":0.25}]`
 
     // The company's rates are for the same period as the crew's.
     summer = owner().get("/reports/crews?from=2026-06-01T00:00:00Z")
@@ -76,13 +76,46 @@ fn add_three_crews(worsts_cause: Str) {
   }
 }
 
-test "a crew keeps its place when it takes all of a hard cause" {
+// Returns the expected callbacks and the weight of each cause, for each crew in order of rank.
+fn weights() -> List<Text> {
+  report = owner().get("/reports/crews")
+  List.filled_by(report.int_at("crews.size"), place => {
+    List
+      .filled_by(report.int_at("crews.{place}.by_cause.size"), at => {
+        line = "crews.{place}.by_cause.{at}"
+        "{report.json_at("{line}.expected")} x {report.json_at("{line}.weight")}"
+      })
+      .join(", ")
+  })
+}
+
+test "a crew keeps its place when it takes all of a hard cause, which counts once it's shared" {
   with_server(() => {
     add_three_crews("grease")
     expect ranking() == ["Best 0.00", "Next 0.75", "Worst 2.25"]
+    expect weights() == ["1.3334 x 0.67", "1.3334 x 0.67", "1.3334 x 0.67"]
 
     drain = new_drain("3 High Street")
     for at in 0..8 { _ = new_visit(drain, 1, "2026-01-1{at}", "roots") }
     expect ranking() == ["Best 0.00", "Next 0.75", "Worst 2.25"]
+    expect weights()[0] == "1.3334 x 0.67, 7.0000 x 0.00"
+    expect owner()
+      .get("/reports/crews")
+      .json_at("crews.0")
+      .contains(`"rated":12,"actual":7,"expected":8.3334`)
+
+    _ = new_visit(new_drain("4 High Street"), 2, "2026-02-01", "roots")
+    expect ranking() == ["Next 0.42", "Best 0.51", "Worst 2.25"]
+    expect weights()
+      == ["1.3334 x 0.67, 0.7778 x 0.89", "1.3334 x 0.67, 6.2223 x 0.12", "1.3334 x 0.67"]
+  })
+}
+
+test "a crew that gives all its visits a cause of its own has no ratio, and comes last" {
+  with_server(() => {
+    add_three_crews("other")
+    expect ranking() == ["Best 0.00", "Next 2.00", "Worst null"]
+    expect weights() == ["0.5000 x 0.50", "0.5000 x 0.50", "3.0000 x 0.00"]
+    expect owner().get("/reports/crews").int_at("crews.2.actual") == 3
   })
 }

@@ -3,6 +3,7 @@ import ./tally { Counts }
 import ./work { Cause }
 
 pub type Callbacks = Decimal(4)
+pub type Weight = Decimal(2)
 pub type Ratio = Decimal(2)
 
 // One crew's visits for a cause, beside the company's, which include them.
@@ -20,39 +21,75 @@ pub fn Caseload.expected(self) -> Callbacks {
   )
 }
 
-pub data Standing { actual: Size, expected: Callbacks } where expected >= 0
+// The share of the cause's rated visits that other crews made, since for the rest the crew is only
+// being compared with itself. It's rounded up, so that a cause that's shared at all still counts.
+pub fn Caseload.weight(self) -> Weight {
+  claim is_weight(result, @own, @company)
+
+  if @company.rated() == 0 { return 0 }
+  Weight.from_ratio(@company.rated() - @own.rated(), @company.rated(), :ceiling)
+    else panic("a share is between 0 and 1")
+}
+
+pub type Hundredths = Decimal(2)
+pub type Millionths = Decimal(6)
+
+// Callbacks over all of a crew's causes, each times its weight. Nothing is rounded.
+pub data Weighted { actual: Hundredths, expected: Millionths } where actual >= 0 and expected >= 0
+
+pub data Standing { actual: Size, expected: Callbacks, weighted: Weighted } where expected >= 0
 
 pub fn standing(caseloads: [Caseload]) -> Standing {
   claim result.actual == caseloads.sum(load => load.own.called_back)
   claim result.expected.units == caseloads.sum(load => load.expected().units)
+  claim result.weighted.actual.units
+    == caseloads.sum(load => load.weight().units * load.own.called_back)
+  claim result.weighted.expected.units
+    == caseloads.sum(load => load.weight().units * load.expected().units)
 
   // However hard its causes were, a crew that did no worse than the company on any of them isn't
   // shown as having more callbacks than expected.
   claim if caseloads.all(load => is_no_worse(load)) {
     result.actual * 10_000 <= result.expected.units
+      and result.weighted.actual.units * 10_000 <= result.weighted.expected.units
   }
 
-  // A crew with a callback always has some expected, so it can't escape having a ratio.
+  // A crew with a callback always has some expected. If another crew faced that cause too, it can't
+  // escape having a ratio.
   claim if result.actual > 0 { result.expected > 0 }
+  claim if caseloads.any(
+    load => load.own.called_back > 0 and rated(load.own) < rated(load.company)
+  ) {
+    result.weighted.expected > 0
+  }
 
-  var total = Standing { actual: 0, expected: 0 }
+  claim if result.actual <= trillion {
+    result.weighted.actual.units <= trillion * result.weighted.expected.units
+  }
+
+  var total = Standing { actual: 0, expected: 0, weighted: Weighted { actual: 0, expected: 0 } }
   for load in caseloads {
+    (weight, expected) = (load.weight(), load.expected())
     total.actual += load.own.called_back
-    total.expected += load.expected()
+    total.expected += expected
+    total.weighted.actual += Hundredths.units(weight.units * load.own.called_back)
+    total.weighted.expected += Millionths.units(weight.units * expected.units)
   }
 
   total
 }
 
-// Under 1 is better than the company. It's none if no callbacks were expected.
+// Under 1 is better than the company. It's none if no callbacks were expected on any shared cause.
 pub fn Standing.ratio(self) -> Ratio? {
-  claim is_ratio(result, @actual, @expected)
+  spec actual = @weighted.actual.units
+  spec expected = @weighted.expected.units
+  claim is_ratio(result, actual, expected)
 
   // Rounding never puts a crew on the wrong side of 1.
-  claim if result is some(ratio) and @actual * 10_000 <= @expected.units { 0 <= ratio <= 1 }
-  claim if result is some(ratio) and @expected.units <= @actual * 10_000 { ratio >= 1 }
+  claim if result is some(ratio) and actual * 10_000 <= expected { 0 <= ratio <= 1 }
+  claim if result is some(ratio) and expected <= actual * 10_000 { ratio >= 1 }
 
-  Ratio.from_ratio(@actual * 10_000, @expected.units, :half_even)
+  Ratio.from_ratio(@weighted.actual.units * 10_000, @weighted.expected.units, :half_even)
 }
 
 // ## A crew isn't marked down for being sent to harder blockages
@@ -61,7 +98,13 @@ pub fn Standing.ratio(self) -> Ratio? {
 // without that cause.
 pub proof fn unshared_work_has_no_effect(caseloads: [Caseload], at: Size) {
   require at < caseloads.size and rated(caseloads[at].own) == rated(caseloads[at].company)
-  claim standing(caseloads).ratio() == standing(caseloads.without(at)).ratio()
+  claim if standing(caseloads) returns whole and standing(caseloads.without(at)) returns rest {
+    identical(whole.weighted, rest.weighted) and whole.ratio() == rest.ratio()
+  } by {
+    prove caseloads[at].weight() == 0
+    sum_without(caseloads, at, load => load.weight().units * load.own.called_back)
+    sum_without(caseloads, at, load => load.weight().units * load.expected().units)
+  }
 }
 
 pub proof fn no_worse_is_never_over_one(caseloads: [Caseload]) {
@@ -78,12 +121,20 @@ pub spec fn is_expected(callbacks: Callbacks, own: Counts, company: Counts) -> B
   (callbacks.units - 1) * rated(company) < exact <= callbacks.units * rated(company)
 }
 
-// It's actual over expected callbacks, to the nearest 0.01. Far past a trillion callbacks, that
-// might not fit in its type.
-pub spec fn is_ratio(ratio: Ratio?, actual: Int, expected: Callbacks) -> Bool {
-  shown = ratio else return expected == 0 or actual > 1_000_000_000_000
-  expected > 0
-    and -expected.units <= 2 * (shown.units * expected.units - actual * 1_000_000) <= expected.units
+// In units of 0.01, it's the share of the company's rated visits that weren't the crew's own.
+pub spec fn is_weight(weight: Weight, own: Counts, company: Counts) -> Bool {
+  if rated(company) == 0 { return weight == 0 }
+  exact = (rated(company) - rated(own)) * 100
+  (weight.units - 1) * rated(company) < exact <= weight.units * rated(company)
+}
+
+const trillion = 1_000_000_000_000
+
+// It's `actual` hundredths over `expected` millionths, to the nearest 0.01. That might not fit in
+// its type, but `standing` shows that it would take over a trillion callbacks.
+pub spec fn is_ratio(ratio: Ratio?, actual: Int, expected: Int) -> Bool {
+  shown = ratio else return expected == 0 or actual > trillion * expected
+  expected > 0 and -expected <= 2 * (shown.units * expected - actual * 1_000_000) <= expected
 }
 
 pub spec fn rated(counts: Counts) -> Int { counts.lasted + counts.called_back }

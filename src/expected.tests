@@ -12,12 +12,18 @@ test "a crew with harder work can have more callbacks and still compare better" 
   grease = (88, 12)
   hard = standing([caseload(:roots, (47, 33), roots), caseload(:grease, (19, 1), grease)])
   easy = standing([caseload(:roots, (7, 13), roots), caseload(:grease, (69, 11), grease)])
-  expect hard == Standing { actual: 34, expected: 39.2 } and hard.ratio() == 0.87
-  expect easy == Standing { actual: 24, expected: 18.8 } and easy.ratio() == 1.28
+  expect hard.actual == 34 and hard.expected == 39.2 and hard.ratio() == 0.80
+  expect easy.actual == 24 and easy.expected == 18.8 and easy.ratio() == 1.36
 }
 
-test "a crew that's alone on a cause is as expected" {
-  expect standing([caseload(:roots, (2, 1), (2, 1))]).ratio() == 1.00
+test "a crew that's alone on its only cause is as expected, and has no ratio" {
+  alone = standing([caseload(:roots, (2, 1), (2, 1))])
+  expect alone.actual == 1 and alone.expected == 1 and alone.ratio() is none
+}
+
+test "one visit by another crew gives a cause some weight" {
+  expect caseload(:roots, (9_999_999, 0), (9_999_999, 1)).weight() == 0.01
+  expect caseload(:roots, (0, 1), (9_999_999, 1)).weight() == 1.00
 }
 
 test "there's no ratio if no callback was expected" {
@@ -31,8 +37,8 @@ test "a crew with a callback has a ratio, however rare callbacks are" {
 }
 
 test "a ratio that's halfway between two hundredths goes to the even one" {
-  expect Standing { actual: 1, expected: 8 }.ratio() == 0.12
-  expect Standing { actual: 3, expected: 8 }.ratio() == 0.38
+  expect standing([caseload(:silt, (15, 1), (16, 16))]).ratio() == 0.12
+  expect standing([caseload(:silt, (13, 3), (16, 16))]).ratio() == 0.38
 }
 
 test "a crew with no callbacks has a ratio of 0 if any were expected" {

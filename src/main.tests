@@ -207,10 +207,19 @@ fn check_rates(model: Model, asked: Question) {
 
 fn check_crews(model: Model, asked: Question) {
   report = owner().get("/reports/crews?{asked.period().join("&")}")
-  expect rows(report, "crews", "crew_id rated actual expected ratio")
-    == model.standings(ids, asked.jobs_in_period(model)).map(each => {
-      "{each.crew} {each.rated} {each.actual} {decimal(each.expected, 4)} {decimal(each.ratio, 2)}"
-    })
+  standings = model.standings(ids, asked.jobs_in_period(model))
+  expect rows(report, "crews", "crew_id rated actual expected ratio") == standings.map(each => {
+    "{each.crew} {each.rated} {each.actual} {decimal(each.expected, 4)} {decimal(each.ratio, 2)}"
+  })
+
+  for at, standing in standings {
+    expect rows(report, "crews.{at}.by_cause", "cause rated actual expected weight")
+      == Cause.all.filter_map(cause => {
+        part = try standing.parts.first_where(each => each.cause == cause.name)
+        counts = "{quoted(part.cause)} {part.rated} {part.actual}"
+        "{counts} {decimal(part.expected, 4)} {decimal(part.weight, 2)}"
+      })
+  }
 }
 
 fn check_chronic(model: Model, asked: Question) {

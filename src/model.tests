@@ -51,26 +51,43 @@ pub fn Model.refusal(self, job: Job) -> Int? {
   if is_tie { 409 } else { none }
 }
 
-// `expected` is in ten-thousandths, and `ratio` in hundredths.
-pub data Standing { crew: Int, rated: Int, actual: Int, expected: Int, ratio: Int? }
+// `expected` is in ten-thousandths, and `weight` and `ratio` are in hundredths.
+pub data Part { cause: Text, rated: Int, actual: Int, expected: Int, weight: Int }
+
+pub data Standing {
+  crew: Int,
+  rated: Int,
+  actual: Int,
+  expected: Int,
+  ratio: Int?,
+  parts: List<Part>,
+}
 
 pub fn Model.standings(self, crews: [Int], in_period: [Job]) -> List<Standing> {
   rated = in_period.filter(job => @is_rated(job))
   standings = crews.map(crew => {
     own = rated.filter(job => job.crew == crew)
-    var expected = 0
-    for cause, alike in rated.group_by(job => job.cause) {
-      exact = own.count(job => job.cause == cause) * 10_000 * @count(alike, "called_back")
-      expected += exact.ceil_div(alike.size)
-    }
+    parts = own.group_by(job => job.cause).map((cause, faced) => {
+      alike = rated.filter(job => job.cause == cause)
+      Part {
+        cause,
+        rated: faced.size,
+        actual: @count(faced, "called_back"),
+        expected: (faced.size * 10_000 * @count(alike, "called_back")).ceil_div(alike.size),
+        weight: (100 * alike.count(job => job.crew != crew)).ceil_div(alike.size),
+      }
+    })
 
-    actual = @count(own, "called_back")
     Standing {
       crew,
       rated: own.size,
-      actual,
-      expected,
-      ratio: nearest(actual * 1_000_000, expected),
+      actual: @count(own, "called_back"),
+      expected: parts.sum(part => part.expected),
+      ratio: nearest(
+        parts.sum(part => part.weight * part.actual) * 1_000_000,
+        parts.sum(part => part.weight * part.expected),
+      ),
+      parts,
     }
   })
 

@@ -2,6 +2,9 @@
 """Runs the built server on a large history, and checks its reports against SQL that's written
 another way. The reports read visits in batches, which only a large table exercises."""
 import os
+from collections import Counter
+from fractions import Fraction
+from math import ceil
 
 from harness import call, running_server, sql
 
@@ -33,6 +36,20 @@ def fill():
         analyze crew, property, drain, call, visit""")
 
 
+def check_ratios(lines):
+    company = Counter()
+    for line in lines:
+        company.update({part["cause"]: part["rated"] for part in line["by_cause"]})
+    for line in lines:
+        actual = expected = 0
+        for part in line["by_cause"]:
+            weight = Fraction(str(part["weight"]))
+            assert 100 * weight == ceil(100 - Fraction(100 * part["rated"], company[part["cause"]]))
+            actual += weight * part["actual"]
+            expected += weight * Fraction(str(part["expected"]))
+        assert Fraction(str(line["ratio"])) == round(actual / expected, 2), line
+
+
 def check_reports():
     wanted = sql("""
         with judged as (
@@ -52,6 +69,7 @@ def check_reports():
         assert (line["rated"], line["actual"]) == (int(rated), int(actual)), line
         assert -1e-6 < line["expected"] - float(expected) < 0.0003, line  # 3 causes, rounded up
         assert by_crew[int(crew_id)]["called_back"] == int(actual)
+    check_ratios(ranking.values())
 
     chronic = call("GET", "/reports/chronic-drains?from=2000-01-01T00:00:00Z&limit=1000")
     counts = sql("select count(*) from visit group by drain_id having count(*) >= 3 order by 1 desc")
