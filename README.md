@@ -78,9 +78,12 @@ owner. Bodies are JSON, a field in brackets is optional, and a time is RFC 3339 
 - **Methods:** plunging, rodding, snaking, jetting, root_cutting, chemical, other.
 - **Repairs:** relining, excavation, descaling, root_removal, grease_trap, other.
 
-A list other than episodes or a report has up to 100 `items`, and a `next` to pass as `?after=`. A
-write that's sent again with the same `Idempotency-Key` header is only done once, unless it issues a
-token.
+A list other than episodes or a report has up to 100 `items`, or fewer with `?limit=`, and a `next` to
+pass as `?after=`. A write that's sent again with the same `Idempotency-Key` header is only done once,
+unless it issues a token.
+
+The three reports, and every list that has pages, answer 400 to a query parameter that they don't
+take, even an empty one. The reply's `field` names it.
 
 ## What's proved, and what's tested
 Proved, for any history of a drain:

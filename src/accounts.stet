@@ -10,7 +10,7 @@ import server/row_ids { Id }
 import server/verbs { Verbs }
 import ./access { Accounts, Owner, Role }
 import ./crews
-import ./input { Paging }
+import ./input { NoMore, Paging, QueryOnly }
 import ./names { Name }
 
 pub fn add_routes(edit router: http.Router<access.Identity>) {
@@ -25,7 +25,7 @@ pub fn add_routes(edit router: http.Router<access.Identity>) {
 data Account is Json, Row { id: Id<Accounts>, name: Text, role: Role, crew_id: Int? }
 data NewAccount is Json { name: Name, role: Role, crew_id: Int? }
 
-fn list_accounts(owner: Owner, paging: Paging) -> Page<Account> {
+fn list_accounts(owner: Owner, paging: Paging, _: QueryOnly<Paging, NoMore>) -> Page<Account> {
   db.page<Account>(access.all_accounts(owner), "id", paging.page())
 }
 

@@ -10,7 +10,7 @@ import server/verbs { Verbs }
 import ./access { Calls, Office, User }
 import ./clock
 import ./crews
-import ./input { Paging }
+import ./input { Paging, QueryOnly }
 import ./properties { Drain }
 
 pub fn add_routes(edit router: http.Router<access.Identity>) {
@@ -37,7 +37,12 @@ pub Call is Json { writes_null = true }
 
 data Filter is http.Query { drain_id: Int?, crew_id: Int?, is_open: Bool? }
 
-fn list_calls(user: User, filter: Filter, paging: Paging) -> Page<Call> {
+fn list_calls(
+  user: User,
+  filter: Filter,
+  paging: Paging,
+  _: QueryOnly<Filter, Paging>,
+) -> Page<Call> {
   var rows = access.calls_seen_by(user)
   if filter.drain_id is some(id) { rows = rows.where("drain_id = {id}") }
   if filter.crew_id is some(id) { rows = rows.where("crew_id = {id}") }

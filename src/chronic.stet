@@ -9,6 +9,7 @@ import server/verbs { Verbs }
 import ./access { Owner }
 import ./clock
 import ./history { History, Visit }
+import ./input { QueryOnly }
 import ./period { Period }
 import ./stored_histories
 import ./work { Cause }
@@ -106,7 +107,7 @@ data Line is Json {
 
 data Report is Json { period: Period, total: Int, drains: List<Line> }
 
-fn report(owner: Owner, asked: Period, wanted: Wanted) -> Report {
+fn report(owner: Owner, asked: Period, wanted: Wanted, _: QueryOnly<Period, Wanted>) -> Report {
   asked.check()
   year_before = (asked.until else clock.now_for_report()) - 24h * 365
   period = Period { from: asked.from else year_before, until: asked.until }

@@ -7,6 +7,7 @@ import ./clock
 import ./crews
 import ./expected { Callbacks, Caseload, Ratio, Weight }
 import ./history { History }
+import ./input { NoMore, QueryOnly }
 import ./period { Period }
 import ./stored_histories
 import ./tally { Tally }
@@ -39,7 +40,7 @@ CrewLine is Json { writes_null = true }
 
 data Report is Json { crews: List<CrewLine> }
 
-fn report(owner: Owner, period: Period) -> Report {
+fn report(owner: Owner, period: Period, _: QueryOnly<Period, NoMore>) -> Report {
   period.check()
   var totals = Totals { period, now: clock.now_for_report() }
   stored_histories.each_drain(owner, drain => totals.add(drain))

@@ -7,7 +7,7 @@ import server/http { Created }
 import server/row_ids { Id }
 import server/verbs { Verbs }
 import ./access { Crews, Owner, User }
-import ./input { Paging }
+import ./input { NoMore, Paging, QueryOnly }
 import ./names { Name }
 
 pub fn add_routes(edit router: http.Router<access.Identity>) {
@@ -18,7 +18,7 @@ pub fn add_routes(edit router: http.Router<access.Identity>) {
 pub data Crew is Json, Row { id: Id<Crews>, name: Text }
 data NewCrew is Json { name: Name }
 
-fn list_crews(_: User, paging: Paging) -> Page<Crew> {
+fn list_crews(_: User, paging: Paging, _: QueryOnly<Paging, NoMore>) -> Page<Crew> {
   db.page<Crew>(access.crews(), "id", paging.page())
 }
 

@@ -1,5 +1,8 @@
 // What the routes share in reading a request.
 import error
+import format
+import url
+import server/http
 import server/owned
 
 // A list's `after` and `limit`, from the query string.
@@ -9,3 +12,28 @@ pub type Paging = owned.Wanted<100>
 pub fn invalid(field: Str, take reason: error.Sentence) -> error.Error {
   error.with_field(error.bad_request(reason), field)
 }
+
+// A handler that takes this refuses any query parameter that isn't a field of A or B. The library
+// would ignore it, so a mistyped filter would select everything.
+pub type QueryOnly<A, B> {}
+
+// The B of a handler that reads its query into one record.
+pub data NoMore {}
+pub NoMore is http.Query
+
+pub QueryOnly<A: http.Query, B: http.Query> is http.Input {
+  source = :request
+
+  fn read(request: http.Request, _name: Str) -> QueryOnly<A, B> {
+    (_, query) = request.target().cut('?')
+    for given in url.parse_query(query else "") {
+      if not fields_of<A>.has(given.name) and not fields_of<B>.has(given.name) {
+        fail invalid(given.name, "isn't a parameter of this route")
+      }
+    }
+
+    QueryOnly {}
+  }
+}
+
+const fields_of<T: http.Query>: List<Str> = format.names_of<T, http.InQuery>()

@@ -59,8 +59,9 @@ test "each report and paged list takes its own parameters, and names any other i
       for name in names + ["id", "limit%5B%5D"] {
         path = "{route.replace(":id", "1")}?{name}"
         if parameters_of(route).words().has(name) {
-          expect owner().get("{path}=").status() == 200
-          expect owner().get("{path}=&other=1").text_at("field") == "other"
+          value = if name is "limit" | "offset" | "min_visits" { "1" } else { "" }
+          expect owner().get("{path}={value}").status() == 200
+          expect owner().get("{path}={value}&other=1").text_at("field") == "other"
           continue
         }
 

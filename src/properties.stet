@@ -8,7 +8,7 @@ import server/row
 import server/row_ids { Id }
 import server/verbs { Verbs }
 import ./access { Drains, Office, Properties }
-import ./input { Paging }
+import ./input { NoMore, Paging, QueryOnly }
 import ./names { Name }
 
 pub fn add_routes(edit router: http.Router<access.Identity>) {
@@ -28,7 +28,12 @@ data Property is Json, Row { id: Id<Properties>, address: Text }
 data PropertyDetails is Json { address: Name }
 data Search is http.Query { address: Name? }
 
-fn list_properties(office: Office, search: Search, paging: Paging) -> Page<Property> {
+fn list_properties(
+  office: Office,
+  search: Search,
+  paging: Paging,
+  _: QueryOnly<Search, Paging>,
+) -> Page<Property> {
   var rows = access.properties(office)
   if search.address is some(part) {
     rows = rows.where("strpos(address_key, {names.key(part)}) > 0")
@@ -62,7 +67,13 @@ fn correct_property(office: Office, edit tx: Tx, id: Int, new: PropertyDetails) 
 pub data Drain is Json, Row { id: Id<Drains>, property_id: Int, label: Text }
 data DrainDetails is Json { label: Name }
 
-fn list_drains(office: Office, edit tx: Tx, id: Int, paging: Paging) -> Page<Drain> {
+fn list_drains(
+  office: Office,
+  edit tx: Tx,
+  id: Int,
+  paging: Paging,
+  _: QueryOnly<Paging, NoMore>,
+) -> Page<Drain> {
   property = show_property(office, edit tx, id)
   tx.page<Drain>(access.drains(office).where("property_id = {property.id}"), "id", paging.page())
 }

@@ -7,6 +7,7 @@ import ./access { Owner }
 import ./clock
 import ./crews
 import ./history { History, Visit }
+import ./input { QueryOnly }
 import ./period { Period }
 import ./stored_histories
 import ./tally { Counts, Rate, Tally }
@@ -47,7 +48,7 @@ data Report is Json {
   by_method: List<MethodRate>,
 }
 
-fn report(owner: Owner, period: Period, filter: Filter) -> Report {
+fn report(owner: Owner, period: Period, filter: Filter, _: QueryOnly<Period, Filter>) -> Report {
   period.check()
   var totals = Totals { wanted: Wanted { period, filter }, now: clock.now_for_report() }
   stored_histories.each_drain(owner, drain => totals.add(drain))

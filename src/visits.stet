@@ -13,7 +13,7 @@ import ./calls { Call }
 import ./clock
 import ./episodes { JudgedVisit }
 import ./history { GuaranteeDays }
-import ./input { Paging }
+import ./input { Paging, QueryOnly }
 import ./work { Cause, Decision, Method, Repair }
 
 pub fn add_routes(edit router: http.Router<access.Identity>) {
@@ -45,7 +45,13 @@ pub VisitRecord is Json { writes_null = true }
 
 data Filter is http.Query { drain_id: Int?, crew_id: Int? }
 
-fn list_visits(user: User, edit tx: Tx, filter: Filter, paging: Paging) -> Page<JudgedVisit> {
+fn list_visits(
+  user: User,
+  edit tx: Tx,
+  filter: Filter,
+  paging: Paging,
+  _: QueryOnly<Filter, Paging>,
+) -> Page<JudgedVisit> {
   var rows = access.visits_seen_by(user)
   if filter.drain_id is some(id) { rows = rows.where("drain_id = {id}") }
   if filter.crew_id is some(id) { rows = rows.where("crew_id = {id}") }
