@@ -1,6 +1,6 @@
 import keys
 import tasks
-import server/scenarios
+import server/scenarios { Reply }
 import ./scenes { new_call, new_crew, new_crew_member, new_drain, outcome, owner, with_server }
 
 with scenarios, Keys, keys.KeyChecks = scenes.test_keys()
@@ -10,6 +10,8 @@ const rodded: Str = `{"cause":"grease","method":"rodding"}`
 fn rodded_at(time: Str) -> Text {
   json.object().put("visited_at", time).put("cause", "grease").put("method", "rodding").finish()
 }
+
+fn correct(body: Str) -> Reply { owner().patch("/visits/1", body) }
 
 test "a crew records a visit for its own call, and sees only its own visits" {
   with_server(() => {
@@ -105,6 +107,27 @@ test "only the office says that a customer declined, and only if a repair was ad
     expect moles.patch("/visits/1", declined).status() == 403
     expect dispatcher.patch("/visits/1", declined).text_at("repair_decision") == "declined"
     expect dispatcher.patch("/visits/1", `{"advised_repair":null}`).status() == 400
+  })
+}
+
+test "new advice doesn't inherit the customer's answer to the old" {
+  with_server(() => {
+    (crew, drain) = (new_crew("Moles"), new_drain("12 Mill Lane"))
+    for date in ["2026-06-01", "2026-06-10"] { _ = scenes.new_visit(drain, crew, date) }
+    declined = correct(`{"advised_repair":"excavation","repair_decision":"declined"}`)
+
+    refused = correct(`{"advised_repair":"descaling","notes":"x"}`)
+    expect refused.status() == 400 and refused.text_at("field") == "repair_decision"
+    expect owner().get("/visits/1").body == declined.body
+
+    expect correct(`{"advised_repair":"excavation"}`).status() == 200
+    expect correct(`{"advised_repair":"descaling","repair_decision":"declined"}`).status() == 200
+    expect outcome(1) == "excused"
+    expect correct(`{"advised_repair":"relining","repair_decision":null}`).status() == 200
+    expect outcome(1) == "called_back"
+    expect correct(`{"advised_repair":"other"}`).status() == 200
+    expect correct(`{"repair_decision":"accepted"}`).status() == 200
+    expect correct(`{"advised_repair":"relining"}`).status() == 400
   })
 }
 
