@@ -131,6 +131,78 @@ test "new advice doesn't inherit the customer's answer to the old" {
   })
 }
 
+// A field that's none is left out, and `some(none)` is null.
+data Correction is Json { advised_repair: Repair??, repair_decision: Decision??, notes: Text }
+data Advice is Json { advised_repair: Repair?, repair_decision: Decision? }
+
+fn try_correction(before: Advice, sent: Correction) {
+  stored = correct(json.encode(Correction {
+    advised_repair: some(before.advised_repair),
+    repair_decision: some(before.repair_decision),
+    notes: "",
+  }))
+
+  // What's known of the customer's answer to the repair that would now be advised.
+  repair = sent.advised_repair else before.advised_repair
+  is_still_true = repair == before.advised_repair or before.repair_decision is none
+  known = if sent.repair_decision is none and is_still_true {
+    some(before.repair_decision)
+  } else {
+    sent.repair_decision
+  }
+
+  reply = correct(json.encode(sent))
+  after = owner().get("/visits/1").body
+  if known is some(decision) and (decision is none or repair is not none) {
+    expect reply.status() == 200
+    expect json.decode<Advice>(after)
+      == Advice { advised_repair: repair, repair_decision: decision }
+  } else {
+    expect reply.status() == 400 and reply.text_at("field") == "repair_decision"
+    expect after == stored.body
+  }
+}
+
+test "after any correction, a decision is only on the repair that the office gave it for" {
+  set_time_limit(120s)
+  repairs: List<Repair?> = [none, :excavation, :descaling, :other]
+  decisions: List<Decision?> = [none, :accepted, :declined]
+  var corrections = List<Correction>()
+  for advised_repair in repairs.map(each => some(each)) + [none] {
+    for repair_decision in decisions.map(each => some(each)) + [none] {
+      corrections.push(Correction { advised_repair, repair_decision, notes: "Corrected" })
+    }
+  }
+
+  with_server(() => {
+    _ = scenes.new_visit(new_drain("12 Mill Lane"), new_crew("Moles"), "2026-06-01")
+    for advised_repair in repairs {
+      for repair_decision in decisions {
+        if advised_repair is none and repair_decision is not none { continue }
+        for sent in corrections {
+          try_correction(Advice { advised_repair, repair_decision }, sent)
+        }
+      }
+    }
+  })
+}
+
+test "advice that's changed just as the old advice is declined doesn't take that decision" {
+  with_server(() => {
+    _ = scenes.new_visit(new_drain("12 Mill Lane"), new_crew("Moles"), "2026-06-01")
+    bodies = [
+      `{"advised_repair":"excavation","repair_decision":"declined"}`,
+      `{"advised_repair":"descaling"}`,
+    ]
+
+    first = each(0, 1)
+    _ = correct(`{"advised_repair":"excavation"}`)
+    _ = tasks.map_index(2, i => correct(bodies[(first + i) % 2]).status())
+    expect json.decode<Advice>(owner().get("/visits/1").body)
+      == Advice { advised_repair: :excavation, repair_decision: :declined }
+  })
+}
+
 test "the office corrects a visit, or removes it and so reopens its call" {
   with_server(() => {
     moles = new_crew_member(new_crew("Moles"))
