@@ -10,9 +10,6 @@
   shows as `lasted` once its guarantee ends, though the customer rang in time. It stays so if the next
   visit is for another call, made after the guarantee. Holding it out would let a forgotten call hide
   a good fix.
-- **Should changing the advised repair clear the customer's decision?** Today it doesn't, since the
-  change is taken for a correction. So a visit stays excused under advice that the customer may never
-  have heard, unless the office changes the decision too.
 - **How long is the guarantee?** The spec doesn't say. It's 30 days of 24 hours, or the setting
   GUARANTEE_DAYS. Each visit keeps the length that was in force when it was recorded.
 - **Does the call or the visit have to fall within the guarantee?** Either will do. A customer who
@@ -37,6 +34,8 @@
 6. A crew records only its own calls, once each, at a time between the call and now. It can't change
    or remove a record, or say that a customer declined. Only the owner sees the reports.
 7. No write begins with a token that has been revoked or replaced, even if its request was sent first.
+8. A customer's decision never passes to a different repair unless the office says so.
+9. A refused request changes nothing.
 
 Rule 6 stops at what a crew reports, which is taken on trust. Its choice of `visited_at` can change its
 own verdicts and another crew's, and its choice of cause changes its expected callbacks. A callback

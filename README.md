@@ -67,7 +67,7 @@ owner. Bodies are JSON, a field in brackets is optional, and a time is RFC 3339 
 | `POST /calls`, `PATCH`, `DELETE /calls/:id` | Office | `drain_id`, [`received_at`, `problem`, `crew_id`] |
 | `GET /calls`, `/calls/:id` | Office, or its crew | [`?drain_id`, `crew_id`, `is_open`] |
 | `POST /calls/:id/visit` | Office, or its crew | `cause`, `method`, [`visited_at`, `advised_repair`, `notes`] |
-| `PATCH`, `DELETE /visits/:id` | Office | Any of those, or `repair_decision` (`accepted` or `declined`) |
+| `PATCH`, `DELETE /visits/:id` | Office | Any of those, or `repair_decision` (`accepted`, `declined` or null) |
 | `GET /visits`, `/visits/:id` | Office, or its crew | [`?drain_id`, `crew_id`]. Each visit has its `verdict` |
 | `GET /reports/rates` | Owner | [`?from`, `until`, `crew_id`, `cause`, `method`] |
 | `GET /reports/crews` | Owner | [`?from`, `until`] |
@@ -84,6 +84,10 @@ unless it issues a token.
 
 The three reports, and every list that has pages, answer 400 to a query parameter that they don't
 take, even an empty one. The reply's `field` names it.
+
+If a visit has a decision, a correction that changes `advised_repair` has to give `repair_decision`
+too, or it gets 400. Send the same decision if the advice was a typo, or null if the customer has yet
+to answer. Sending the same advice again isn't a change, and a decision needs an advised repair.
 
 ## What's proved, and what's tested
 Proved, for any history of a drain:

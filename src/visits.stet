@@ -118,12 +118,25 @@ data Details is Json, Row {
 data Editable is Row { id: Int, called_at: Moment, details: Details }
 
 // This is also how the office records the customer's decision.
-fn correct_visit(office: Office, edit tx: Tx, id: Int, patch: http.Patch<Details>) -> JudgedVisit {
+fn correct_visit(
+  office: Office,
+  edit tx: Tx,
+  id: Int,
+  body: http.Later<json.Doc>,
+  patch: http.Patch<Details>,
+) -> JudgedVisit {
   before = error.found(tx.find<Editable>(access.visits(office), id))
   details = patch.applied_to(before.details)
   check_time(details.visited_at, before.called_at, clock.now(edit tx))
   if details.repair_decision is not none and details.advised_repair is none {
     fail input.invalid("repair_decision", "needs an advised repair")
+  }
+
+  // Only the office knows whether it's mending a typo, or the customer has yet to hear this advice.
+  is_decision_kept =
+    details.repair_decision is not none and body.read().member("repair_decision") is :missing
+  if is_decision_kept and details.advised_repair != before.details.advised_repair {
+    fail input.invalid("repair_decision", "has to be given when the advised repair changes")
   }
 
   tx.save(access.visits(office), before, Editable { id, called_at: before.called_at, details })
