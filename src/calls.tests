@@ -44,6 +44,23 @@ test "a call needs a real drain and crew, and a time that has come" {
   })
 }
 
+test "a call can't be entered with a time before 2000, or corrected to one" {
+  with_server(() => {
+    _ = new_drain("12 Mill Lane")
+    for time in ["0026-06-10T02:00:00Z", "1999-12-31T23:59:59Z", "2000-01-01T00:30:00+01:00"] {
+      body = json.object().put("drain_id", 1).put("received_at", time).finish()
+      refused = owner().post("/calls", body)
+      expect refused.status() == 400 and refused.text_at("field") == "received_at"
+    }
+
+    logged = owner().post("/calls", `{"drain_id":1,"received_at":"2000-01-01T00:00:00Z"}`)
+    expect logged.status() == 201
+    expect owner().patch("/calls/1", `{"received_at":"0026-06-10T02:00:00Z"}`).status() == 400
+    expect owner().get("/calls/1").body == logged.body
+    expect owner().get("/reports/rates?from=1990-01-01T00:00:00Z").status() == 200
+  })
+}
+
 test "a time is kept exactly through a correction, however old or precise it is" {
   with_server(() => {
     _ = new_drain("12 Mill Lane")
