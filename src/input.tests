@@ -1,5 +1,11 @@
+import json
 import keys
-import server/scenarios { anonymous, served_routes }
+import sql
+import server/db { Schema }
+import server/scenarios { Reply, anonymous, served_routes }
+import server/test_db
+import ./database
+import ./main
 import ./scenes { new_dispatcher, owner, with_server }
 
 with scenarios, Keys, keys.KeyChecks = scenes.test_keys()
@@ -84,5 +90,91 @@ test "a filter that's let through is applied, however its name is escaped" {
     for query in ["?crew_id=2", "crew_id+=2", "crew_id%3D2", "cause=;crew_id=2", "=2", "%FF=2"] {
       expect owner().get("/reports/rates?{query}").status() == 400
     }
+  })
+}
+
+fn call_at(time: Str) -> Text {
+  json.object().put("drain_id", 1).put("received_at", time).put("problem", "Smell").finish()
+}
+
+fn visit_at(time: Str) -> Text {
+  json.object().put("visited_at", time).put("cause", "silt").put("method", "jetting").finish()
+}
+
+// Calls 1 and 2 have visits, of which the second is a callback. Call 3 is open.
+const mistyped_years: Sql = """
+  insert into crew (name, name_key) values ('Moles', 'moles');
+  insert into property (address, address_key) values ('Mill Lane', 'mill lane');
+  insert into drain (property_id, label, label_key) values (1, 'Main', 'main');
+  insert into call (drain_id, crew_id, problem, received_at) values
+    (1, 1, '', '0026-06-01 02:00Z'), (1, 1, '', '0026-06-10 02:00Z'), (1, 1, '', '0001-01-01Z BC');
+  insert into visit (call_id, drain_id, crew_id, called_at, visited_at, guarantee_days,
+      cause, method, notes)
+    select id, 1, 1, received_at, received_at, 30, 'roots', 'rodding', ''
+    from call where id < 3 order by id
+  """
+
+fn with_mistyped_years(scene: fn()) {
+  test_db.run(main.main, database.Migrations.steps, inserts: [mistyped_years], scene)
+}
+
+fn records() -> Text { "{owner().get("/calls").body} {owner().get("/visits").body}" }
+
+// Every way to enter a time. The calls are so old that no visit is refused for being before one.
+table Entry       | field: Str {
+  new_call        | "received_at"
+  corrected_call  | "received_at"
+  new_visit       | "visited_at"
+  corrected_visit | "visited_at"
+}
+
+fn Entry.send(self, time: Str) -> Reply {
+  match self {
+    :new_call => owner().post("/calls", call_at(time))
+    :corrected_call => owner().patch("/calls/3", call_at(time))
+    :new_visit => owner().post("/calls/3/visit", visit_at(time))
+    :corrected_visit => owner().patch("/visits/1", visit_at(time))
+  }
+}
+
+test "however a time is entered, it's taken from 2000 on, and an earlier one changes nothing" {
+  entry = each(Entry.all)
+  allowed = each("2000-01-01T00:00:00Z", "1999-12-31T23:30:00-01:00", "2026-06-10T02:00:00Z")
+  with_mistyped_years(() => {
+    before = records()
+    for time in [
+      "0026-06-11T02:00:00Z",
+      "0202-06-10T02:00:00Z",
+      "1026-06-10T02:00:00Z",
+      "1970-01-01T00:00:00Z",
+      "1999-12-31T23:59:59.999999Z",
+      "2000-01-01T00:30:00+01:00",
+    ] {
+      refused = entry.send(time)
+      expect refused.status() == 400 and refused.text_at("field") == entry.field
+      expect records() == before
+    }
+
+    expect entry.send(allowed).status() == if entry is :new_call | :new_visit { 201 } else { 200 }
+  })
+}
+
+test "records from before 2000 are still read and counted, and can be corrected or removed" {
+  with_mistyped_years(() => {
+    expect scenes.outcome(1) == "called_back"
+    expect owner().get("/reports/rates?until=1990-01-01T00:00:00Z").int_at("overall.visits") == 2
+
+    // A time that's left out or sent again isn't being entered.
+    expect owner().patch("/calls/3", `{"problem":"Smell"}`).text_at("received_at")
+      == "0000-01-01T00:00:00.000Z"
+    expect owner().patch("/calls/1", call_at("0026-06-01T02:00:00Z")).status() == 200
+    expect owner().patch("/visits/1", visit_at("0026-06-01T02:00:00Z")).status() == 200
+    declined = `{"advised_repair":"relining","repair_decision":"declined"}`
+    expect owner().patch("/visits/1", declined).text_at("verdict.outcome") == "excused"
+
+    expect owner().delete("/visits/2").status() == 204
+    expect owner().patch("/calls/2", call_at("2026-06-10T02:00:00Z")).status() == 200
+    expect owner().post("/calls/2/visit", visit_at("2026-06-10T02:00:00Z")).status() == 201
+    expect owner().delete("/calls/3").status() == 204
   })
 }
