@@ -51,6 +51,8 @@ visit's `called_at` beside its `visited_at`, and it can record or correct the vi
 - A call has at most one visit, which is the assigned crew's. A second trip needs a second call.
 - A call or a visit can't be in the future, and a visit can't be before its call. Two visits to one
   drain at the same moment are taken for a double entry, and the second gets 409.
+- A record that's already stored with a time before 2000 can have its other fields corrected, even if
+  the correction sends that same time again. Any other time before 2000 gets 400.
 - Once a call has a visit, only its `problem` can change. To move it to another drain or crew, remove
   the visit, correct the call, and record the visit again. It then gets today's guarantee length.
 - Crews' names, addresses, and the drain labels at one property are unique, ignoring case, spacing and

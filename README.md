@@ -89,6 +89,12 @@ If a visit has a decision, a correction that changes `advised_repair` has to giv
 too, or it gets 400. Send the same decision if the advice was a typo, or null if the customer has yet
 to answer. Sending the same advice again isn't a change, and a decision needs an advised repair.
 
+Entering a `received_at` or a `visited_at` before 2000-01-01T00:00:00Z, or correcting one to such a
+time, gets 400. A wrong date from 2000 on can't be caught, and can still hide or move a callback.
+Records that already have an earlier time are read and counted, and can be removed or put right. To
+put right a call that has a visit, remove the visit, correct the call, and record the visit again. A
+report's `from` and `until` can be any time.
+
 ## What's proved, and what's tested
 Proved, for any history of a drain:
 - A visit is charged to another exactly when that's the latest earlier one and its guarantee covers

@@ -79,6 +79,7 @@ fn add_call(office: Office, edit tx: Tx, new: NewCall) -> Created<Call> {
   }
 
   check_details(office, edit tx, details)
+  input.check_year("received_at", details.received_at)
   id = row.required(tx.execute_one<Int>("""
     insert into {access.calls(office)} (drain_id, received_at, problem, crew_id)
     values ({details.drain_id}, {details.received_at}, {details.problem}, {details.crew_id})
@@ -93,6 +94,7 @@ fn correct_call(office: Office, edit tx: Tx, id: Int, patch: http.Patch<Details>
   before = error.found(tx.find<Editable>(access.calls(office), id))
   details = patch.applied_to(before.details)
   check_details(office, edit tx, details)
+  input.check_year("received_at", details.received_at, stored: before.details.received_at)
   if details != Details { ..before.details, problem: details.problem } {
     check_is_open(office, edit tx, id)
   }

@@ -64,7 +64,7 @@ test "a call can't be entered with a time before 2000, or corrected to one" {
 test "a time is kept exactly through a correction, however old or precise it is" {
   with_server(() => {
     _ = new_drain("12 Mill Lane")
-    for time in ["2027-01-01T02:03:04.123456Z", "0000-01-01T00:00:00.000Z"] {
+    for time in ["2027-01-01T02:03:04.123456Z", "2000-01-01T00:00:00.000Z"] {
       body = json.object().put("drain_id", 1).put("received_at", time).finish()
       id = owner().post("/calls", body).int_at("id")
       expect owner().patch("/calls/{id}", `{"problem":"Smell"}`).text_at("received_at") == time

@@ -13,6 +13,17 @@ pub fn invalid(field: Str, take reason: error.Sentence) -> error.Error {
   error.with_field(error.bad_request(reason), field)
 }
 
+const earliest_time: Moment = Moment.from_seconds(946_684_800)
+expect "{earliest_time}".starts_with("2000-01-01T00:00:00")
+
+// A year such as 0026 would put a visit out of order, and hide a callback. A record may already
+// have such a time, and a correction that leaves it as it's `stored` is allowed.
+pub fn check_year(field: Str, time: Moment, stored: Moment? = none) {
+  if time < earliest_time and stored != time {
+    fail invalid(field, "can't be before the year 2000")
+  }
+}
+
 // A handler that takes this refuses any query parameter that isn't a field of A or B. The library
 // would ignore it, so a mistyped filter would select everything.
 pub type QueryOnly<A, B> {}

@@ -74,7 +74,7 @@ data NewVisit is Json {
   notes: Notes = "",
 }
 
-// This is the only limit on how late a visit can be entered. See rule 6 in NOTES.md.
+// Nothing limits how long after its call a visit can be entered. See rule 6 in NOTES.md.
 fn check_time(visited_at: Moment, called_at: Moment, now: Moment) {
   claim succeeds == (called_at <= visited_at <= now)
 
@@ -90,6 +90,7 @@ fn record_visit(user: User, edit tx: Tx, id: Int, new: NewVisit) -> Created<Judg
 
   now = clock.now(edit tx)
   visited_at = new.visited_at else now
+  input.check_year("visited_at", visited_at)
   check_time(visited_at, call.received_at, now)
 
   // A unique key refuses a second visit to the drain at the same moment, with a 409.
@@ -127,6 +128,7 @@ fn correct_visit(
 ) -> JudgedVisit {
   before = error.found(tx.find<Editable>(access.visits(office), id))
   details = patch.applied_to(before.details)
+  input.check_year("visited_at", details.visited_at, stored: before.details.visited_at)
   check_time(details.visited_at, before.called_at, clock.now(edit tx))
   if details.repair_decision is not none and details.advised_repair is none {
     fail input.invalid("repair_decision", "needs an advised repair")
