@@ -1,26 +1,7 @@
 # Notes
 
 ## Open questions about the spec
-- **Should a crew's late entry need the office's approval?** Today it doesn't, so a false date can
-  move a callback onto another crew. Say that crew A has a call from 100 days ago still open, and crew B
-  visited that drain 95 days ago. If A now dates its visit 94 days ago, A's shows as `lasted` and B's
-  as `called_back`. The service can't tell that from an honest late entry, which has to stay possible,
-  and it doesn't store when or by whom a visit was entered. See rule 6.
-- **Should a call that's still open keep the last fix out of the rates?** Today it doesn't. The fix
-  shows as `lasted` once its guarantee ends, though the customer rang in time. It stays so if the next
-  visit is for another call, made after the guarantee. Holding it out would let a forgotten call hide
-  a good fix.
-- **How long is the guarantee?** The spec doesn't say. It's 30 days of 24 hours, or the setting
-  GUARANTEE_DAYS. Each visit keeps the length that was in force when it was recorded.
-- **Does the call or the visit have to fall within the guarantee?** Either will do. A customer who
-  rings on the last night has a callback, even if the crew only arrives after the guarantee ends.
-- **Is a return for a different cause a callback?** Yes. The crew had to go back to the same pipe.
-- **Does a visit with a declined repair count for the crew if the fix lasted anyway?** No. It stays
-  out of all the rates however it turned out. Counting only the ones that lasted would reward a crew
-  for advising repairs that it knows will be declined.
-- **Does a declined repair excuse later visits to that drain?** No. It excuses the visit that advised
-  it, so a crew that goes back has to record the advice again.
-- **What makes a drain chronic?** Three visits in 365 days. The owner can ask for other numbers.
+None.
 
 ## Rules that must always hold
 1. A callback is charged to exactly one visit: the latest earlier one on that drain, whatever order
@@ -38,14 +19,22 @@
 9. A refused request changes nothing.
 
 Rule 6 stops at what a crew reports, which is taken on trust. Its choice of `visited_at` can change its
-own verdicts and another crew's, and its choice of cause changes its expected callbacks. A callback
-that it never records isn't counted. The office's checks are `GET /calls?is_open=true` and each
-visit's `called_at` beside its `visited_at`, and it can record or correct the visit itself.
+own verdicts and another crew's, and its choice of cause changes its expected callbacks and weights. A
+callback that it never records isn't counted. The office's checks are `GET /calls?is_open=true` and
+each visit's `called_at` beside its `visited_at`, and it can record or correct the visit itself.
 
 ## Other rules
+- The guarantee is 30 days of 24 hours, or the setting GUARANTEE_DAYS. Each visit keeps the length
+  that was in force when it was recorded.
 - A guarantee starts at its visit's time, and is over at the very moment that it ends.
 - A call isn't a callback until its visit is recorded. So a late entry or a correction can change the
   report for a past period.
+- A call that's still open keeps no fix out of the rates. The fix shows as `lasted` once its guarantee
+  ends, though the customer rang in time.
+- A late entry needs no approval, and the service doesn't store when or by whom a visit was entered.
+- A return for a different cause is still a callback.
+- A visit with a declined repair stays out of all the rates, even if the fix lasted. Only that visit is
+  excused, so a crew that goes back has to record the advice again.
 - A visit that's both in guarantee and declined shows as `in_guarantee` until the guarantee ends.
 - Advice that was accepted, or has no answer yet, excuses nothing.
 - A call has at most one visit, which is the assigned crew's. A second trip needs a second call.
@@ -71,6 +60,7 @@ visit's `called_at` beside its `visited_at`, and it can record or correct the vi
   callbacks are rounded up to 0.0001 for each cause.
 - Crews are ranked by ratio, to two places, then by most rated visits, then by lowest id. Those with
   no ratio are last.
+- A drain is chronic if it had three visits in the period, unless `min_visits` says otherwise.
 - Chronic drains are ranked by visits, then callbacks, then the latest visit, then lowest id. Excused
   visits and those in guarantee count. With no `from`, the period is the 365 days before `until`, or
   before now. It lists 100 drains unless `limit` says otherwise, up to 1,000.

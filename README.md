@@ -133,10 +133,14 @@ on a drain.
 
 Only tested: the SQL, the handlers and the JSON, grouping stored visits by drain and matching them to
 their verdicts, that an episode is listed in one piece, the chronic list's threshold, default period
-and pages, which names count as the same, and who may see and change what. The tests:
+and pages, which names count as the same, who may see and change what, refusing unknown parameters
+and times before 2000, keeping a decision with its repair, and that a refusal changes nothing. The
+tests:
 - compare verdicts, episodes and all three reports with a plain model, as visits are entered late,
   moved, corrected and removed, customers decide, the guarantee changes and time passes
 - try every route as each role, and check that no reply to a crew depends on what another crew found
+- try each report and paged list with the others' parameters, each kind of correction to advice and
+  decisions, and each way of entering a time
 - race writers, and revoke tokens while their requests are arriving
 - check the reports on 100,000 visits against separate SQL, and ask for six at once on 500,000
 
