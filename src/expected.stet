@@ -63,6 +63,7 @@ pub fn standing(caseloads: [Caseload]) -> Standing {
     result.weighted.expected > 0
   }
 
+  // The ratio fits in its type.
   claim if result.actual <= trillion {
     result.weighted.actual.units <= trillion * result.weighted.expected.units
   }
@@ -102,6 +103,8 @@ pub proof fn unshared_work_has_no_effect(caseloads: [Caseload], at: Size) {
     identical(whole.weighted, rest.weighted) and whole.ratio() == rest.ratio()
   } by {
     prove caseloads[at].weight() == 0
+
+    // So it adds nothing to either sum.
     sum_without(caseloads, at, load => load.weight().units * load.own.called_back)
     sum_without(caseloads, at, load => load.weight().units * load.expected().units)
   }
