@@ -6,6 +6,7 @@ import server/scenarios
 import server/test_db
 import server/two_worlds
 import ./scenes { new_crew, new_crew_member, new_dispatcher, new_drain, owner, with_server }
+import ./work
 
 with scenarios, Keys, keys.KeyChecks = scenes.test_keys()
 
@@ -29,6 +30,10 @@ fn set_up_crew(name: Str) -> Customer {
   _ = new_crew("{name} reserve")
   _ = member.get("/crews?after={member.get("/crews?limit=1").text_at("next")}")
   _ = owner().post("/accounts", `{"name":"Partner","role":"owner"}`)
+  for repair in work.Repair.all {
+    body = "\{\"advised_repair\":\"{repair.name}\",\"repair_decision\":null}"
+    _ = dispatcher.patch("/visits/{visit_ids[0]}", body)
+  }
 
   Customer {
     people: [member],

@@ -87,6 +87,9 @@ def check_worst_drain():
     work = {"cause": "roots", "method": "jetting", "notes": "🚽" * 2000}
     visit = call("POST", f"/calls/{logged['id']}/visit", work)
     assert visit["verdict"]["callback_of"] == episodes[-1]["visits"][-1]["id"]
+    call("PATCH", f"/calls/{logged['id']}", {"problem": "🚿" * 2000})
+    advice = {"advised_repair": "relining", "repair_decision": "declined", "notes": "🚿" * 2000}
+    assert advice.items() <= call("PATCH", f"/visits/{visit['id']}", advice).items()
     call("PUT", "/properties/1", {"address": "🚽" * 200})
     assert len(call("GET", "/visits")["items"]) == 100
     assert call("GET", "/calls?is_open=true")["items"] == []
