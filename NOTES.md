@@ -17,9 +17,16 @@ None.
 7. No write begins with a token that has been revoked or replaced, even if its request was sent first.
 8. A customer's decision never passes to a different repair unless the office says so.
 9. A refused request changes nothing.
+10. A repair is never a callback. Recording or removing one changes no charge, episode, guarantee or
+    number of visits.
+11. Nobody is excused unless a customer declined a repair on that visit, or on an earlier one in its
+    episode whose advice hadn't yet been carried out.
+12. Verdicts, advice and reports follow the records as they stand, in whatever order they were
+    entered, corrected or removed.
 
 Rule 6 stops at what a crew reports, which is taken on trust. Its choice of `visited_at` can change its
-own verdicts and another crew's, and its choice of cause changes its expected callbacks and weights. A
+own verdicts and another crew's, and its choice of cause changes its expected callbacks and weights.
+Its cause and advice also decide whether an earlier refusal excuses it, and the crews that follow. A
 callback that it never records isn't counted. The office's checks are `GET /calls?is_open=true` and
 each visit's `called_at` beside its `visited_at`, and it can record or correct the visit itself.
 
@@ -33,10 +40,17 @@ each visit's `called_at` beside its `visited_at`, and it can record or correct t
   ends, though the customer rang in time.
 - A late entry needs no approval, and the service doesn't store when or by whom a visit was entered.
 - A return for a different cause is still a callback.
-- A visit with a declined repair stays out of all the rates, even if the fix lasted. Only that visit is
-  excused, so a crew that goes back has to record the advice again.
-- A visit that's both in guarantee and declined shows as `in_guarantee` until the guarantee ends.
-- Advice that was accepted, or has no answer yet, excuses nothing.
+- A visit with a declined repair stays out of all the rates, even if the fix lasted. So does each
+  callback that the refusal passes to, whichever crew made it.
+- A visit that's both in guarantee and excused shows as `in_guarantee` until the guarantee ends, but
+  has its `excused_by` from the start.
+- Once a callback doesn't take an excuse, that refusal excuses no later visit, even for the first cause.
+- A repair ends an excuse by the callback's `visited_at`, even if the call came before the repair.
+- Advice that was accepted, or has no answer yet, excuses nothing by itself.
+- A repair carries out advice whatever the customer's decision was, and leaves that decision as it is.
+- The repair `other` is one kind like the rest, so any `other` repair carries out any `other` advice
+  before it. Likewise, two visits with the cause `other` have the same cause.
+- A repair can't be corrected. Remove it, and record it again.
 - A call has at most one visit, which is the assigned crew's. A second trip needs a second call.
 - A call or a visit can't be in the future, and a visit can't be before its call. Two visits to one
   drain at the same moment are taken for a double entry, and the second gets 409.
@@ -49,9 +63,10 @@ each visit's `called_at` beside its `visited_at`, and it can record or correct t
   characters, and a call's problem and a visit's notes have up to 2,000.
 - Accounts, crews, properties and drains are never deleted.
 - OWNER_TOKEN is only revoked by changing it. A request to replace or revoke account 1's token gets 409.
-- A crew's verdicts give it the ids of other crews' visits that are linked to its own, but nothing of
-  what they found or did.
-- Calls and visits are listed with the last one entered first.
+- A crew's verdicts give it the ids of other crews' visits that are linked to its own. Of what they
+  found or did, it learns only what its own `excused_by` implies.
+- Calls, visits and repairs are listed with the last one entered first. Advice is in the order of its
+  visits, even if a correction added it later.
 - A report's period goes by the visit's time, includes `from` and leaves out `until`. A visit in the
   period is still charged with a callback that came after it.
 - The rates report leaves out a crew, a cause or a method with no visits. A rate is null if nothing is
