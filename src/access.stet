@@ -218,3 +218,15 @@ pub fn every_visit() -> sql.Rows<history.Visit> {
     from {Visits.rows()}
     """
 }
+
+// ## Repairs
+
+pub type Repairs {}
+Repairs is tables.Shared { name = "repair" }
+
+pub Repairs is row_ids.Table {
+  Key = Int
+  fn column() -> row_ids.Column { Repairs.whole().ids_in("id") }
+}
+
+pub fn repairs(_: Office) -> sql.Writable<Repairs, sql.Everyone> { Repairs.rows() }

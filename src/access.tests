@@ -10,7 +10,7 @@ import ./work
 
 with scenarios, Keys, keys.KeyChecks = scenes.test_keys()
 
-// Crews are who the server keeps apart. Each has two visits and an open call.
+// Crews are who the server keeps apart. Each has two visits and an open call, to a repaired drain.
 fn set_up_crew(name: Str) -> Customer {
   (crew_id, drain_id) = (new_crew(name), new_drain("{name} Street"))
   (member, dispatcher) = (new_crew_member(crew_id), new_dispatcher())
@@ -24,6 +24,8 @@ fn set_up_crew(name: Str) -> Customer {
       .put("notes", "Found by {name}")
     member.post("/calls/{call_ids[at]}/visit", body.finish()).int_at("id")
   })
+
+  _ = scenes.new_repair(drain_id, "2027-01-04")
 
   // The test can't make these requests up by itself.
   _ = member.get("/visits?after={member.get("/visits?limit=1").text_at("next")}")
@@ -42,6 +44,7 @@ fn set_up_crew(name: Str) -> Customer {
       "/accounts/*",
       "/properties/*",
       "/drains/*",
+      "/repairs/*",
       "/reports/*",
       "POST /crews",
       "POST /calls",
@@ -51,6 +54,7 @@ fn set_up_crew(name: Str) -> Customer {
     refused: [(dispatcher, "/accounts/*"), (dispatcher, "/reports/*")],
     never_changes: [
       ([member], "select * from call"),
+      ([member], "select * from repair"),
       ([member], "select account::text from account"),
       ([member], "select * from visit where id = any({visit_ids})"),
       ([member], "select id from visit where repair_decision is not null"),

@@ -134,5 +134,18 @@ pub Migrations is db.Schema {
           select 'owner (issued token)', 'owner', token_hash from moved
         """,
     ),
+    db.step(
+      "create_repair",
+      """
+        create table repair (
+          id bigserial primary key,
+          drain_id bigint not null references drain,
+          repair text not null,
+          repaired_at timestamptz not null,
+          notes text not null,
+          constraint repair_is_unique unique (drain_id, repair, repaired_at));
+        create index repair_by_drain on repair (drain_id, id)
+        """,
+    ),
   ]
 }

@@ -58,7 +58,7 @@ test "each report and paged list takes its own parameters, and names any other i
       if has_pages or route.starts_with("/reports/") { route } else { none }
     })
 
-    expect routes.size == 9
+    expect routes.size == 10
     known = Set.of(routes.flat_map(route => parameters_of(route).words().map(name => "{name}")))
     names = known.keys().flat_map(name => [name, name.upper_ascii(), "{name}s", "{name[1..]}"])
     for route in routes {
@@ -118,7 +118,9 @@ fn with_mistyped_years(scene: fn()) {
   test_db.run(main.main, database.Migrations.steps, inserts: [mistyped_years], scene)
 }
 
-fn records() -> Text { "{owner().get("/calls").body} {owner().get("/visits").body}" }
+fn records() -> List<Text> {
+  ["/calls", "/visits", "/drains/1/repairs"].map(path => owner().get(path).body)
+}
 
 // Every way to enter a time. The calls are so old that no visit is refused for being before one.
 table Entry       | field: Str {
@@ -126,6 +128,7 @@ table Entry       | field: Str {
   corrected_call  | "received_at"
   new_visit       | "visited_at"
   corrected_visit | "visited_at"
+  new_repair      | "repaired_at"
 }
 
 fn Entry.send(self, time: Str) -> Reply {
@@ -134,6 +137,10 @@ fn Entry.send(self, time: Str) -> Reply {
     :corrected_call => owner().patch("/calls/3", call_at(time))
     :new_visit => owner().post("/calls/3/visit", visit_at(time))
     :corrected_visit => owner().patch("/visits/1", visit_at(time))
+    :new_repair => {
+      body = json.object().put("repair", "relining").put("repaired_at", time)
+      owner().post("/drains/1/repairs", body.finish())
+    }
   }
 }
 
@@ -155,7 +162,8 @@ test "however a time is entered, it's taken from 2000 on, and an earlier one cha
       expect records() == before
     }
 
-    expect entry.send(allowed).status() == if entry is :new_call | :new_visit { 201 } else { 200 }
+    is_new = entry is :new_call | :new_visit | :new_repair
+    expect entry.send(allowed).status() == if is_new { 201 } else { 200 }
   })
 }
 

@@ -19,6 +19,7 @@ import ./episodes
 import ./history
 import ./properties
 import ./rates
+import ./repairs
 import ./visits
 
 fn add_routes(edit router: http.Router<access.Identity>) {
@@ -28,6 +29,7 @@ fn add_routes(edit router: http.Router<access.Identity>) {
   calls.add_routes(edit router)
   visits.add_routes(edit router)
   episodes.add_routes(edit router)
+  repairs.add_routes(edit router)
 
   // A report reads every visit. Without a time limit of its own, it would be stopped after 250 ms
   // of CPU time whenever its core was busy.

@@ -67,4 +67,10 @@ pub fn new_visit(
   owner().post("/calls/{call_id}/visit", body.put("method", method).finish()).int_at("id")
 }
 
+// Records a repair at 02:00 on that date, and returns its id.
+pub fn new_repair(drain_id: Int, date: Str, kind: Str = "relining") -> Int {
+  body = json.object().put("repair", kind).put("repaired_at", "{date}T02:00:00Z")
+  owner().post("/drains/{drain_id}/repairs", body.finish()).int_at("id")
+}
+
 pub fn outcome(id: Int) -> Text { owner().get("/visits/{id}").text_at("verdict.outcome") }

@@ -64,7 +64,7 @@ fn show_visit(user: User, edit tx: Tx, id: Int) -> JudgedVisit {
   episodes.with_verdict(edit tx, record)
 }
 
-type Notes = Text where it.char_count() <= 2000
+pub type Notes = Text where it.char_count() <= 2000
 
 data NewVisit is Json {
   visited_at: Moment?,
