@@ -7,7 +7,7 @@ limits src/main.stet
 
   // One file says which rows a statement can reach. Plain SQL can reach any.
   only src/access may use server/tables
-  only src/stored_histories may use src/access.every_visit
+  only src/stored_histories may use src/access.every_visit, src/access.every_repair
   nobody may use db.unchecked
 
   // The library's callers don't check that a token still works when a handler runs.

@@ -230,3 +230,7 @@ pub Repairs is row_ids.Table {
 }
 
 pub fn repairs(_: Office) -> sql.Writable<Repairs, sql.Everyone> { Repairs.rows() }
+
+// A crew's verdicts depend on these, though it can't see them. package.stet lets only
+// stored_histories.stet call this.
+pub fn every_repair() -> sql.Rows<Repairs> { Repairs.rows().read_only() }

@@ -8,7 +8,7 @@ import server/http
 import server/verbs { Verbs }
 import ./access { Owner }
 import ./clock
-import ./history { History, Visit }
+import ./history { History, RepairDone, Visit }
 import ./input { QueryOnly }
 import ./period { Period }
 import ./stored_histories
@@ -19,14 +19,18 @@ pub fn add_routes(edit router: http.Router<access.Identity>) {
 }
 
 // What one drain needed in a period.
-data Trouble is Json {
+data Trouble {
   drain_id: Int,
   visits: Int,
   callbacks: Int,
   declined_repairs: Int,
   main_cause: Cause,
   last_visited_at: Moment,
+  last_repaired_at: Moment?,
+  visits_since_repair: Int?,
 }
+
+Trouble is Json { writes_null = true }
 
 // Returns none if the drain had no visit in the period.
 fn trouble(drain: History, period: Period) -> Trouble? {
@@ -51,6 +55,14 @@ fn trouble(drain: History, period: Period) -> Trouble? {
     })
   }
 
+  claim if result is some(found) {
+    is_last_repair(found.last_repaired_at, drain.repairs, period.until)
+      and match found.last_repaired_at {
+        some(time) => found.visits_since_repair == in_period.count(visit => visit.visited_at > time)
+        none => found.visits_since_repair is none
+      }
+  }
+
   var visits = List<Visit>(), callbacks = 0
   for at, visit in drain.visits {
     invariant visits == drain.visits[..at].filter(each => period.has(each.visited_at))
@@ -61,6 +73,8 @@ fn trouble(drain: History, period: Period) -> Trouble? {
   }
 
   last = try visits.last()
+  so_far = Period { from: none, until: period.until }
+  last_repaired_at = drain.repairs.last_where(done => so_far.has(done.repaired_at))?.repaired_at
 
   Trouble {
     drain_id: last.drain_id,
@@ -69,6 +83,10 @@ fn trouble(drain: History, period: Period) -> Trouble? {
     declined_repairs: visits.count(visit => visit.is_repair_declined),
     main_cause: main_cause(visits),
     last_visited_at: last.visited_at,
+    last_repaired_at,
+    visits_since_repair: last_repaired_at.map(
+      time => visits.count(visit => visit.visited_at > time)
+    ),
   }
 }
 
@@ -154,6 +172,18 @@ spec fn is_main_cause(main: Cause, visits: [Visit]) -> Bool {
 spec fn times_seen(cause: Cause, visits: [Visit]) -> Int {
   visits.count(visit => visit.cause == cause)
 }
+
+// It's the time of the latest repair before `until`, however long ago, and none if there's no such
+// repair.
+spec fn is_last_repair(last: Moment?, repairs: [RepairDone], until: Moment?) -> Bool {
+  (every done in repairs {
+    if is_before(done.repaired_at, until) { last is some(time) and done.repaired_at <= time }
+  })
+    and (last is not some(time)
+      or (is_before(time, until) and any done in repairs { done.repaired_at == time }))
+}
+
+spec fn is_before(time: Moment, until: Moment?) -> Bool { until is not some(end) or time < end }
 
 // No drain is listed below one that's less trouble.
 spec fn is_ranked(troubles: [Trouble]) -> Bool {

@@ -17,10 +17,31 @@ test "a drain's trouble counts a callback whose fix was before the period" {
     declined_repairs: 1,
     main_cause: :roots,
     last_visited_at: day(90),
+    last_repaired_at: none,
+    visits_since_repair: none,
   }
 
   expect trouble(drain, Period { from: none, until: none })?.main_cause == :silt
   expect trouble(drain, Period { from: day(91), until: none }) is none
+}
+
+fn cure(from: Int?, until: Int?) -> (Moment?, Int?) {
+  drain = History.of([0, 20, 40, 60].map(on => visit_on(on)), [
+    samples.repair_on(40),
+    samples.repair_on(10, :descaling),
+  ])
+
+  period = Period { from: from.map(on => day(on)), until: until.map(on => day(on)) }
+  found = trouble(drain, period) else panic("the period has a visit")
+  (found.last_repaired_at, found.visits_since_repair)
+}
+
+test "the last repair is the latest before the period's end, and only later visits are since it" {
+  expect cure(none, none) == (day(40), 1)
+  expect cure(none, 41) == (day(40), 0)
+  expect cure(none, 40) == (day(10), 1)
+  expect cure(none, 10) == (none, none)
+  expect cure(50, none) == (day(40), 1)
 }
 
 fn ranked(query: Str) -> List<Text> {

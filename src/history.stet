@@ -1,8 +1,8 @@
-// One drain's visits, and which of them were callbacks. Nothing here is stored: it's worked out
-// from the visits each time, so one that's entered late or corrected can't leave a stale link
-// behind.
+// One drain's visits and repairs, and which of the visits were callbacks. Nothing here is stored:
+// it's worked out from the records each time, so one that's entered late or corrected can't leave a
+// stale link behind.
 import sql { Row }
-import ./work { Cause, Method }
+import ./work { Cause, Method, Repair }
 
 pub const max_guarantee_days = 3650
 pub type GuaranteeDays = Int where 1 <= it <= max_guarantee_days
@@ -29,19 +29,29 @@ fn Visit.is_repeated_by(self, next: Visit) -> Bool {
   @guarantees(next.called_at) or @guarantees(next.visited_at)
 }
 
-pub type History { pub readonly visits: List<Visit> = [] }
-  // They're all to one drain, oldest first, and no two were at the same moment.
+pub data RepairDone { repair: Repair, repaired_at: Moment }
+
+pub type History {
+  pub readonly visits: List<Visit> = [],
+  pub readonly repairs: List<RepairDone> = [],
+}
+  // The visits are all to one drain, oldest first, and no two were at the same moment.
   claim every later in 0..@visits.size {
     every earlier in 0..later { is_earlier_on_drain(@visits[earlier], @visits[later]) }
   }
 
+  // The repairs are oldest first too, but may tie.
+  claim every later in 0..@repairs.size {
+    every earlier in 0..later { @repairs[earlier].repaired_at <= @repairs[later].repaired_at }
+  }
+
 pub fn History.new() -> History { History {} }
 
-// The visits have to be to one drain, oldest first.
-pub fn History.of(visits: [Visit]) -> History {
-  claim result.visits == visits
+// The visits have to be to one drain, oldest first. Its repairs can be in any order.
+pub fn History.of(visits: [Visit], repairs: [RepairDone] = []) -> History {
+  claim result.visits == visits and is_permutation(result.repairs, repairs)
 
-  var history = History()
+  var history = History { repairs: repairs.sorted_by(done => done.repaired_at) }
   for visit in visits { history.add(visit) }
   history
 }
@@ -49,7 +59,7 @@ pub fn History.of(visits: [Visit]) -> History {
 pub fn History.add(edit self, visit: Visit) {
   require @visits.last() is not some(last)
     or (last.drain_id == visit.drain_id and last.visited_at < visit.visited_at)
-  claim @visits == old @visits + [visit]
+  claim @visits == old @visits + [visit] and @repairs == old @repairs
 
   @visits.push(visit)
 }

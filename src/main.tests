@@ -3,7 +3,7 @@ import json
 import keys
 import time
 import server/scenarios { Reply, day, kill, start, wait }
-import ./model { Job, Model, nearest }
+import ./model { Job, Model, Repair, nearest }
 import ./scenes { new_call, new_crew, new_drain, owner, with_server }
 
 with scenarios, Keys, keys.KeyChecks = scenes.test_keys()
@@ -21,15 +21,18 @@ type Method = rodding | jetting | chemical
 type Delay = Int where 0 <= it <= 4
 type Guarantee = Int where 1 <= it <= 5
 type Decision = accepted | declined
+type Kind = relining | descaling
 data Entry { drain: Id, crew: Id, called: Step, delay: Delay, cause: Cause, method: Method }
 
-// A u8 picks one of the visits that are there.
+// A u8 picks one of the visits or repairs that are there.
 type Action =
   | record(Entry)
   | move(u8, Step)
   | correct(u8, Cause, Method)
   | decide(u8, Decision?)
   | remove(u8)
+  | repair(Id, Kind, Step, Delay)
+  | remove_repair(u8)
   | set_guarantee(Guarantee)
   | wait_a_step
 
@@ -61,6 +64,12 @@ fn Company.act(edit self, action: Action) {
     :remove(pick) => if not @model.jobs.is_empty() {
       removed = @model.jobs.remove(pick % @model.jobs.size)
       expect owner().delete("/visits/{removed.id}").status() == 204
+    }
+    :repair(drain, kind, step, delay) =>
+      @repair(Repair { id: 0, drain, kind: kind.name, made: step + delay })
+    :remove_repair(pick) => if not @model.repairs.is_empty() {
+      removed = @model.repairs.remove(pick % @model.repairs.size)
+      expect owner().delete("/repairs/{removed.id}").status() == 204
     }
     :set_guarantee(steps) => {
       @guarantee = steps
@@ -96,6 +105,15 @@ fn Company.record(edit self, entry: Entry) {
   reply = owner().post("/calls/{call_id}/visit", body.finish())
   expect reply.status() == (@model.refusal(job) else 201)
   if reply.status() == 201 { @model.jobs.push(Job { ..job, id: reply.int_at("id") }) }
+}
+
+fn Company.repair(edit self, new: Repair) {
+  body = json.object().put("repair", new.kind).put("repaired_at", time_of(new.made))
+  reply = owner().post("/drains/{new.drain}/repairs", body.finish())
+  expect reply.status() == (@model.refusal_of_repair(new) else 201)
+  if reply.status() == 201 {
+    @model.repairs.push(Repair { ..new, id: reply.int_at("id") })
+  }
 }
 
 fn Company.patch(edit self, pick: u8, body: Str, change: fn(Job) -> Job) {
@@ -225,13 +243,17 @@ fn check_crews(model: Model, asked: Question) {
 fn check_chronic(model: Model, asked: Question) {
   query = asked.period() + given("min_visits", asked.min_visits)
   report = owner().get("/reports/chronic-drains?{query.join("&")}")
-  chronic = model.troubles(asked.jobs_in_period(model))
+  chronic = model.troubles(asked.jobs_in_period(model), asked.until())
     .filter(each => each.visits >= (asked.min_visits else 3))
   fields = "drain_id visits callbacks declined_repairs main_cause last_visited_at"
   expect report.int_at("total") == chronic.size
   expect rows(report, "drains", fields) == chronic.map(each => {
     counts = "{each.drain} {each.visits} {each.callbacks} {each.declined}"
     "{counts} {quoted(each.cause)} {quoted(time_of(each.last))}"
+  })
+
+  expect rows(report, "drains", "last_repaired_at visits_since_repair") == chronic.map(each => {
+    "{each.repaired.map(step => quoted(time_of(step))) else "null"} {or_null(each.since_repair)}"
   })
 }
 
@@ -300,6 +322,13 @@ test "they still agree after a busy few months" (actions: Actions, asked: Questi
     :decide(8, none),
     :correct(4, :roots, :chemical),
     :remove(9),
+    :repair(1, :relining, 5, 0),
+    :repair(1, :relining, 5, 0),  // A double entry
+    :repair(1, :descaling, 8, 0),
+    :repair(2, :descaling, 1, 0),
+    :repair(3, :relining, 3, 0),
+    :repair(3, :relining, 12, 1),  // In the future
+    :remove_repair(3),
     :wait_a_step,
   ]
 

@@ -13,8 +13,10 @@ pub data Job {
   is_declined: Bool = false,
 }
 
+pub data Repair { id: Int, drain: Int, kind: Text, made: Int }
+
 // The present is a few hours after the step `today`.
-pub data Model { jobs: List<Job> = [], today: Int }
+pub data Model { jobs: List<Job> = [], repairs: List<Repair> = [], today: Int }
 
 pub fn Model.fix_of(self, job: Job) -> Job? {
   earlier = @jobs.filter(other => other.drain == job.drain and other.visited < job.visited)
@@ -49,6 +51,11 @@ pub fn Model.refusal(self, job: Job) -> Int? {
   })
 
   if is_tie { 409 } else { none }
+}
+
+pub fn Model.refusal_of_repair(self, new: Repair) -> Int? {
+  if new.made > @today { return 400 }
+  if @repairs.any(other => other == Repair { ..new, id: other.id }) { 409 } else { none }
 }
 
 // `expected` is in ten-thousandths, and `weight` and `ratio` are in hundredths.
@@ -101,12 +108,25 @@ pub fn nearest(top: Int, bottom: Int) -> Int? {
   whole + Int(twice_rest > bottom or (twice_rest == bottom and whole % 2 == 1))
 }
 
-pub data Trouble { drain: Int, visits: Int, callbacks: Int, declined: Int, cause: Text, last: Int }
+pub data Trouble {
+  drain: Int,
+  visits: Int,
+  callbacks: Int,
+  declined: Int,
+  cause: Text,
+  last: Int,
+  repaired: Int?,
+  since_repair: Int?,
+}
 
-pub fn Model.troubles(self, in_period: [Job]) -> List<Trouble> {
+pub fn Model.troubles(self, in_period: [Job], until: Int?) -> List<Trouble> {
   troubles = in_period.group_by(job => job.drain).map((drain, jobs) => {
     main = jobs.max_by(job => (jobs.count(other => other.cause == job.cause), job.visited))
       else panic("no group is empty")
+    repaired = @repairs
+      .filter(repair => repair.drain == drain and repair.made < (until else Int.max_value()))
+      .map(repair => repair.made)
+      .max()
     Trouble {
       drain,
       visits: jobs.size,
@@ -114,6 +134,8 @@ pub fn Model.troubles(self, in_period: [Job]) -> List<Trouble> {
       declined: jobs.count(job => job.is_declined),
       cause: main.cause,
       last: jobs.map(job => job.visited).max() else panic("no group is empty"),
+      repaired,
+      since_repair: repaired.map(step => jobs.count(job => job.visited > step)),
     }
   })
 

@@ -1,5 +1,6 @@
-// Visits for the tests of the rules.
-import ./history { Visit }
+// Visits and repairs for the tests of the rules.
+import ./history { RepairDone, Visit }
+import ./work { Repair }
 
 pub fn day(number: Int) -> Moment { Moment.epoch() + 24h * number }
 
@@ -16,4 +17,8 @@ pub fn visit_on(number: Int) -> Visit {
     method: :rodding,
     is_repair_declined: false,
   }
+}
+
+pub fn repair_on(number: Int, repair: Repair = :relining) -> RepairDone {
+  RepairDone { repair, repaired_at: day(number) }
 }

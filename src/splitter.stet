@@ -1,5 +1,5 @@
 // Splits a stream of visits into drains' histories, keeping only one drain in memory.
-import ./history { History, Visit }
+import ./history { History, RepairDone, Visit }
 
 pub type Splitter {
   pub readonly current: History = History(),
@@ -24,18 +24,29 @@ pub type Splitter {
 pub fn Splitter.new() -> Splitter { Splitter {} }
 
 // Returns the drain before, if this visit begins a new one. They have to come in order of drain,
-// and then of time.
-pub fn Splitter.add(edit self, visit: Visit) -> History? {
+// and then of time. A drain's repairs all come with its first visit.
+pub fn Splitter.add(edit self, visit: Visit, repairs: [RepairDone] = []) -> History? {
   require @current.visits.last() is not some(last) or last.drain_id <= visit.drain_id
+  require repairs.is_empty() or @current.visits.last()?.drain_id != visit.drain_id
   claim @added == old @added + [visit]
   claim @returned == if result is some(drain) { old @returned + [drain] } else { old @returned }
+  claim if @current.visits.size == 1 {
+    is_permutation(@current.repairs, repairs)
+  } else {
+    @current.repairs == old @current.repairs
+  }
 
   @added = proof_only(@added + [visit])
   if @current.visits.last() is some(last) and last.drain_id != visit.drain_id {
     @returned = proof_only(@returned + [@current])
-    return replace(edit @current, History.of([visit]))
+    return replace(edit @current, History.of([visit], repairs))
   }
 
-  @current.add(visit)
+  if @current.visits.is_empty() {
+    @current = History.of([visit], repairs)
+  } else {
+    @current.add(visit)
+  }
+
   none
 }

@@ -20,3 +20,12 @@ test "rows that are out of order stop a report, and don't make it wrong" {
     for visit in [visit_to(1, 5), visit_to(2, 6), misplaced] { _ = rows.add(visit) }
   }) fails tasks.StopReport { .. }
 }
+
+test "each drain keeps the repairs that came with its first visit" {
+  relined = [samples.repair_on(7)]
+  var rows = Splitter()
+  _ = (rows.add(visit_to(1, 5), relined), rows.add(visit_to(1, 9)))
+  expect rows.add(visit_to(2, 5)) == History.of([visit_to(1, 5), visit_to(1, 9)], relined)
+  expect rows.add(visit_to(3, 5), relined) == History.of([visit_to(2, 5)])
+  expect rows.current.repairs == relined
+}
