@@ -14,7 +14,6 @@ import server/verbs
 import ./calls { Call }
 import ./chronic { Site }
 import ./history
-import ./work { Decision }
 
 // ## Callers
 
@@ -214,7 +213,7 @@ pub fn visits_to_record(user: User) -> sql.Writable<Visits, sql.Everyone> {
 pub fn every_visit() -> sql.Rows<history.Visit> {
   """
     select id, drain_id, crew_id, called_at, visited_at, guarantee_days, cause, method,
-      coalesce(repair_decision = {Decision.declined}, false) as is_repair_declined
+      advised_repair, repair_decision
     from {Visits.rows()}
     """
 }

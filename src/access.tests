@@ -85,6 +85,26 @@ test "a crew can't tell what another crew found, even on a callback to its own f
   })
 }
 
+// Its excuse does tell it that the cause was the same, and that a repair was declined.
+test "a crew that's excused can't see the rest of the declined visit, or the drain's repairs" {
+  set_time_limit(5m)
+  two_worlds.run(with_server, worlds => {
+    (moles, drain) = (new_crew_member(new_crew("Moles")), new_drain("12 Mill Lane"))
+    declined = scenes.new_visit(drain, new_crew("Owls"), "2027-01-01")
+    path = "/visits/{declined}"
+    _ = owner().patch(path, `{"advised_repair":"relining","repair_decision":"declined"}`)
+    own = scenes.new_visit(drain, 1, "2027-01-05")
+    expect moles.get("/visits/{own}").int_at("verdict.excused_by") == declined
+    _ = worlds.secretly_either(
+      owner: owner(),
+      outsiders: [moles],
+      () => owner()
+        .patch(path, `{"advised_repair":"other","repair_decision":"declined","notes":"Deep"}`),
+      () => owner().post("/drains/{drain}/repairs", `{"repair":"descaling"}`),
+    )
+  })
+}
+
 test "no generated request panics or gets a 500" (seed: request_search.Seed) {
   set_time_limit(5m)
   request_search.run(with_server, seed, set_up_crew)

@@ -38,7 +38,7 @@ fn trouble(drain: History, period: Period) -> Trouble? {
   claim (result is none) == (in_period.size == 0)
   claim if result is some(found) {
     found.visits == in_period.size
-      and found.declined_repairs == in_period.count(visit => visit.is_repair_declined)
+      and found.declined_repairs == in_period.count(visit => visit.repair_decision == :declined)
       and is_main_cause(found.main_cause, in_period)
   }
 
@@ -80,7 +80,7 @@ fn trouble(drain: History, period: Period) -> Trouble? {
     drain_id: last.drain_id,
     visits: visits.size,
     callbacks,
-    declined_repairs: visits.count(visit => visit.is_repair_declined),
+    declined_repairs: visits.count(visit => visit.is_repair_declined()),
     main_cause: main_cause(visits),
     last_visited_at: last.visited_at,
     last_repaired_at,

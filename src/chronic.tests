@@ -6,7 +6,7 @@ import ./scenes { new_crew, new_dispatcher, new_drain, new_visit, owner, with_se
 test "a drain's trouble counts a callback whose fix was before the period" {
   drain = History.of([
     Visit { ..visit_on(0), cause: :silt },
-    Visit { ..visit_on(20), cause: :silt, is_repair_declined: true },
+    Visit { ..samples.declined_on(20), cause: :silt },
     Visit { ..visit_on(90), cause: :roots },
   ])
 

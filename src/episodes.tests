@@ -1,7 +1,9 @@
 import keys
 import tasks
 import server/scenarios { day, kill, start, wait }
-import ./scenes { new_crew, new_crew_member, new_drain, new_visit, outcome, owner, with_server }
+import ./scenes {
+  new_crew, new_crew_member, new_drain, new_repair, new_visit, outcome, owner, with_server,
+}
 
 with scenarios, Keys, keys.KeyChecks = scenes.test_keys()
 
@@ -80,5 +82,107 @@ test "a visit keeps the guarantee that it was given, which runs out as time pass
     wait(day * 30)
     start([])
     expect outcome(before) == "lasted" and outcome(after) == "in_guarantee"
+  })
+}
+
+// ## A refusal that stands
+
+// Visits 1 to 5 are all for roots, and the Owls make 2 and 4. Only the first advises anything.
+fn add_refusal() {
+  (crews, drain) = ([new_crew("Moles"), new_crew("Owls")], new_drain("12 Mill Lane"))
+  for at, date in ["06-01", "06-10", "07-05", "07-20", "10-01"] {
+    _ = new_visit(drain, crews[at % 2], "2026-{date}", "roots")
+  }
+
+  _ = owner().patch("/visits/1", `{"advised_repair":"relining","repair_decision":"declined"}`)
+}
+
+// Returns each visit's outcome, with its `excused_by` unless that's null.
+fn judged() -> Text {
+  [1, 2, 3, 4, 5]
+    .map(id => {
+      excuse = owner().get("/visits/{id}").json_at("verdict.excused_by")
+      if excuse == "null" { outcome(id) } else { "{outcome(id)} {excuse}" }
+    })
+    .join(", ")
+}
+
+const all_excused: Str = "excused 1, excused 1, excused 1, excused 1, lasted"
+
+fn chronic_line(query: Str = "") -> Text {
+  report = owner().get("/reports/chronic-drains?from=2026-01-01T00:00:00Z{query}")
+  ["visits", "callbacks", "declined_repairs", "last_repaired_at", "visits_since_repair"]
+    .map(field => report.json_at("drains.0.{field}"))
+    .join(" ")
+}
+
+test "a refusal excuses every crew's callbacks until the episode ends" {
+  with_server(() => {
+    add_refusal()
+    expect judged() == all_excused
+    expect owner().get("/reports/rates").json_at("overall")
+      == `{"visits":5,"in_guarantee":0,"excused":4,"lasted":1,"called_back":0,"lasting_rate":1.0000}`
+    expect chronic_line() == "5 3 1 null null"
+
+    owls = new_crew_member(2)
+    own = owls.get("/visits/2")
+    expect own.json_at("advised_repair") == "null" and own.json_at("repair_decision") == "null"
+    expect own.int_at("verdict.excused_by") == 1 and owls.get("/visits/1").status() == 404
+  })
+}
+
+test "a refusal stands until its repair is made, and again if that repair is removed" {
+  with_server(() => {
+    add_refusal()
+    _ = (new_repair(1, "2026-05-31"), new_repair(1, "2026-06-05", "descaling"))
+    _ = new_repair(new_drain("14 Mill Lane"), "2026-06-05")
+    expect judged() == all_excused
+
+    relining = new_repair(1, "2026-07-05")
+    expect judged() == "excused 1, excused 1, called_back, lasted, lasted"
+    expect owner().get("/reports/rates").json_at("overall.lasting_rate") == "0.6667"
+    expect chronic_line() == `5 3 1 "2026-07-05T02:00:00.000Z" 2`
+    expect chronic_line("&until=2026-07-05T02:00:00Z&min_visits=1")
+      == `2 1 1 "2026-06-05T02:00:00.000Z" 1`
+
+    _ = owner().delete("/repairs/{relining}")
+    expect judged() == all_excused
+  })
+}
+
+test "a callback's own cause, advice or decision can end a refusal, or begin another" {
+  only_first: Str = "excused 1, called_back, called_back, lasted, lasted"
+  (correction, expected) = each(
+    (`{"advised_repair":"relining"}`, all_excused),
+    (
+      `{"advised_repair":"relining","repair_decision":"declined"}`,
+      "excused 1, excused 2, excused 2, excused 2, lasted",
+    ),
+    (`{"advised_repair":"relining","repair_decision":"accepted"}`, only_first),
+    (`{"advised_repair":"excavation"}`, only_first),
+    (`{"cause":"wipes"}`, only_first),
+  )
+
+  with_server(() => {
+    add_refusal()
+    expect owner().patch("/visits/2", correction).status() == 200
+    expect judged() == expected
+  })
+}
+
+test "a refusal, a repair and callbacks that are entered at once are judged by their times" {
+  with_server(() => {
+    (crew, drain) = (new_crew("Moles"), new_drain("12 Mill Lane"))
+    path = "/visits/{new_visit(drain, crew, "2026-06-01")}"
+    ids = tasks.map_index(4, i => match i {
+      0 => new_visit(drain, crew, "2026-06-20")
+      1 => new_repair(drain, "2026-06-15")
+      2 => new_visit(drain, crew, "2026-06-10")
+      else => owner()
+        .patch(path, `{"advised_repair":"relining","repair_decision":"declined"}`)
+        .int_at("id")
+    })
+
+    expect outcome(ids[2]) == "excused" and outcome(ids[0]) == "lasted"
   })
 }

@@ -1,8 +1,8 @@
-// One drain's visits and repairs, and which of the visits were callbacks. Nothing here is stored:
-// it's worked out from the records each time, so one that's entered late or corrected can't leave a
-// stale link behind.
+// One drain's visits and repairs, and which of the visits were callbacks or are excused. Nothing
+// here is stored: it's worked out from the records each time, so one that's entered late or
+// corrected can't leave a stale link behind.
 import sql { Row }
-import ./work { Cause, Method, Repair }
+import ./work { Cause, Decision, Method, Repair }
 
 pub const max_guarantee_days = 3650
 pub type GuaranteeDays = Int where 1 <= it <= max_guarantee_days
@@ -17,8 +17,11 @@ pub data Visit is Row {
   guarantee_days: GuaranteeDays,
   cause: Cause,
   method: Method,
-  is_repair_declined: Bool,
+  advised_repair: Repair?,
+  repair_decision: Decision?,
 }
+
+pub fn Visit.is_repair_declined(self) -> Bool { @repair_decision == :declined }
 
 pub fn Visit.guarantee_ends_at(self) -> Moment { @visited_at + 24h * @guarantee_days }
 
@@ -34,6 +37,7 @@ pub data RepairDone { repair: Repair, repaired_at: Moment }
 pub type History {
   pub readonly visits: List<Visit> = [],
   pub readonly repairs: List<RepairDone> = [],
+  excuses: List<Size?> = [],
 }
   // The visits are all to one drain, oldest first, and no two were at the same moment.
   claim every later in 0..@visits.size {
@@ -44,6 +48,10 @@ pub type History {
   claim every later in 0..@repairs.size {
     every earlier in 0..later { @repairs[earlier].repaired_at <= @repairs[later].repaired_at }
   }
+
+  // Each visit's excuse is worked out as it's added, so a long episode is only walked once.
+  claim @excuses.size == @visits.size
+  claim every at in 0..@visits.size { @excuses[at] == excuse_of(@visits, @repairs, at) }
 
 pub fn History.new() -> History { History {} }
 
@@ -61,7 +69,39 @@ pub fn History.add(edit self, visit: Visit) {
     or (last.drain_id == visit.drain_id and last.visited_at < visit.visited_at)
   claim @visits == old @visits + [visit] and @repairs == old @repairs
 
+  @excuses.push(if visit.is_repair_declined() { @visits.size } else { @excuse_passed_to(visit) })
   @visits.push(visit)
+}
+
+// Returns the last visit's excuse, if the next one takes it.
+fn History.excuse_passed_to(self, next: Visit) -> Size? {
+  fix = try @visits.last()
+  excuse = try @excuses[@visits.size - 1]
+  declined = @visits[excuse].advised_repair
+  has_new_advice = next.advised_repair is not none
+    and (next.advised_repair != declined or next.repair_decision is not none)
+  if not fix.is_repeated_by(next) or next.cause != fix.cause or has_new_advice { return none }
+
+  // If a repair before the last visit had carried out the advice, that visit would have no excuse.
+  between = @repairs_between(fix.visited_at, next.visited_at)
+  if between.any(done => done.repair == declined) { none } else { excuse }
+}
+
+// Both ends are included.
+fn History.repairs_between(self, first: Moment, last: Moment) -> [RepairDone] {
+  require first <= last
+
+  start = @repairs.partition_point(done => done.repaired_at < first)
+  end = @repairs.partition_point(done => done.repaired_at <= last)
+  @repairs[start..end]
+}
+
+// Returns the position of the visit whose declined repair excuses this one, if any does.
+pub fn History.excused_by(self, at: Size) -> Size? {
+  require at < @visits.size
+  claim result == excuse_of(@visits, @repairs, at)
+
+  @excuses[at]
 }
 
 // Returns the position of the visit that this one is a callback of, or none if it isn't a callback.
@@ -110,4 +150,31 @@ pub spec fn is_callback_of(visits: [Visit], repeat: Visit, fix: Visit) -> Bool {
 pub proof fn nobody_is_charged_twice(history: History, first: Size, second: Size) {
   require first < second < history.visits.size
   claim history.charged_to(first) is none or history.charged_to(first) != history.charged_to(second)
+}
+
+// ## The rules for excuses
+
+spec fn is_carried_out_by(time: Moment, advice: Visit, repairs: [RepairDone]) -> Bool {
+  any done in repairs {
+    done.repair == advice.advised_repair and advice.visited_at <= done.repaired_at <= time
+  }
+}
+
+// A callback is charged to the visit just before it, as `charged_to` shows.
+spec fn excuse_of(visits: [Visit], repairs: [RepairDone], at: Int) -> Int? {
+  claim if result is some(excuse) { 0 <= excuse <= at }
+
+  visit = try visits.get(at)
+  if visit.repair_decision == :declined { return at }
+  fix = try visits.get(at - 1)
+  excuse = try excuse_of(visits, repairs, at - 1)
+  is_callback = is_in_guarantee(fix, visit.called_at) or is_in_guarantee(fix, visit.visited_at)
+  if is_callback and takes_excuse(visit, fix, visits[excuse], repairs) { excuse } else { none }
+}
+
+spec fn takes_excuse(repeat: Visit, fix: Visit, declined: Visit, repairs: [RepairDone]) -> Bool {
+  repeat.cause == fix.cause
+    and (repeat.advised_repair is none
+      or (repeat.advised_repair == declined.advised_repair and repeat.repair_decision is none))
+    and not is_carried_out_by(repeat.visited_at, declined, repairs)
 }

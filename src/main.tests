@@ -1,5 +1,5 @@
 // Tests of the whole server, against the plain model in model.tests.
-import json
+import json { Json }
 import keys
 import time
 import server/scenarios { Reply, day, kill, start, wait }
@@ -22,7 +22,16 @@ type Delay = Int where 0 <= it <= 4
 type Guarantee = Int where 1 <= it <= 5
 type Decision = accepted | declined
 type Kind = relining | descaling
-data Entry { drain: Id, crew: Id, called: Step, delay: Delay, cause: Cause, method: Method }
+
+data Entry {
+  drain: Id,
+  crew: Id,
+  called: Step,
+  delay: Delay,
+  cause: Cause,
+  method: Method,
+  advice: Kind?,
+}
 
 // A u8 picks one of the visits or repairs that are there.
 type Action =
@@ -30,6 +39,7 @@ type Action =
   | move(u8, Step)
   | correct(u8, Cause, Method)
   | decide(u8, Decision?)
+  | advise(u8, Kind?, Decision?)
   | remove(u8)
   | repair(Id, Kind, Step, Delay)
   | remove_repair(u8)
@@ -42,6 +52,9 @@ fn time_of(step: Int) -> Text {
 }
 
 expect time_of(12) == "2027-03-01T02:00:00.000Z"
+
+data Advice { advised_repair: Kind?, repair_decision: Decision? }
+Advice is Json { writes_null = true }
 
 type Company { model: Model = Model { today: 12 }, guarantee: Int = 3 }
 
@@ -59,7 +72,11 @@ fn Company.act(edit self, action: Action) {
     }
     :decide(pick, decision) => {
       body = "\{\"repair_decision\":{decision.map(each => quoted(each.name)) else "null"}}"
-      @patch(pick, body, job => Job { ..job, is_declined: decision == :declined })
+      @patch(pick, body, job => Job { ..job, decision: decision?.name })
+    }
+    :advise(pick, kind, decision) => {
+      body = json.encode(Advice { advised_repair: kind, repair_decision: decision })
+      @patch(pick, body, job => Job { ..job, advice: kind?.name, decision: decision?.name })
     }
     :remove(pick) => if not @model.jobs.is_empty() {
       removed = @model.jobs.remove(pick % @model.jobs.size)
@@ -94,6 +111,7 @@ fn Company.record(edit self, entry: Entry) {
     guarantee: @guarantee,
     cause: entry.cause.name,
     method: entry.method.name,
+    advice: entry.advice?.name,
   }
 
   call_id = new_call(job.drain, job.crew, time_of(job.called))
@@ -101,7 +119,7 @@ fn Company.record(edit self, entry: Entry) {
     .put("visited_at", time_of(job.visited))
     .put("cause", job.cause)
     .put("method", job.method)
-    .put("advised_repair", "relining")
+    .put("advised_repair", job.advice)
   reply = owner().post("/calls/{call_id}/visit", body.finish())
   expect reply.status() == (@model.refusal(job) else 201)
   if reply.status() == 201 { @model.jobs.push(Job { ..job, id: reply.int_at("id") }) }
@@ -151,6 +169,9 @@ fn check_verdicts(model: Model) {
     links = "{or_null(model.fix_of(job)?.id)} {or_null(model.callback_of(job)?.id)}"
     "{job.id} {quoted(model.outcome(job))} {links} {model.episode_of(job)}"
   })
+
+  expect rows(listed, "items", "verdict.excused_by")
+    == model.jobs.reversed().map(job => or_null(model.excuse_of(job)?.id))
 }
 
 fn check_episodes(model: Model, drain: Int) {
@@ -290,7 +311,7 @@ test "the verdicts and the reports agree with a plain model" (
 }
 
 fn visit(drain: Id, crew: Id, called: Step, delay: Delay, cause: Cause, method: Method) -> Action {
-  :record(Entry { drain, crew, called, delay, cause, method })
+  :record(Entry { drain, crew, called, delay, cause, method, advice: :relining })
 }
 
 // A slow test gets few draws, so this one starts each from a history that has every kind of action.
@@ -339,4 +360,31 @@ test "they still agree after a busy few months" (actions: Actions, asked: Questi
     Question { length: 7, cause: :roots, min_visits: 2 },
     asked,
   ])
+}
+
+// Draws seldom make a long episode with one cause, which is where an excuse is passed on.
+test "they still agree as advice, decisions and repairs change in one long episode" (
+  changes: [(u8, Kind?, Decision?, Kind, Step); 4],
+  actions: Actions,
+  asked: Question,
+) {
+  set_time_limit(5m)
+  steps: List<Step> = [0, 8, 2, 12, 4, 10, 6]
+  var opening = steps.map(called => Action.record(Entry {
+    drain: 1,
+    crew: 1 + called % 3,
+    called,
+    delay: 0,
+    cause: :roots,
+    method: :rodding,
+    advice: none,
+  }))
+
+  opening.push(:advise(0, :relining, :declined))
+  for (pick, advice, decision, kind, made) in changes {
+    opening.push(:advise(pick, advice, decision))
+    opening.push(:repair(1, kind, made, 0))
+  }
+
+  play(opening + actions, [Question {}, asked])
 }

@@ -10,7 +10,8 @@ pub data Job {
   guarantee: Int,
   cause: Text,
   method: Text,
-  is_declined: Bool = false,
+  advice: Text?,
+  decision: Text? = none,
 }
 
 pub data Repair { id: Int, drain: Int, kind: Text, made: Int }
@@ -31,9 +32,25 @@ pub fn Model.callback_of(self, job: Job) -> Job? {
 
 pub fn Model.episode_of(self, job: Job) -> Int { @episode_of(@fix_of(job) else return job.id) }
 
+fn Model.carrying_out(self, job: Job) -> List<Repair> {
+  @repairs.filter(each => {
+    each.kind == job.advice and each.drain == job.drain and each.made >= job.visited
+  })
+}
+
+pub fn Model.excuse_of(self, job: Job) -> Job? {
+  if job.decision == "declined" { return job }
+  fix = try @fix_of(job)
+  refused = try @excuse_of(fix)
+  still_stands = job.cause == fix.cause
+    and (job.advice is none or (job.advice == refused.advice and job.decision is none))
+    and @carrying_out(refused).all(repair => repair.made > job.visited)
+  if still_stands { refused } else { none }
+}
+
 pub fn Model.outcome(self, job: Job) -> Text {
   if @today < job.visited + job.guarantee { return "in_guarantee" }
-  if job.is_declined { return "excused" }
+  if @excuse_of(job) is not none { return "excused" }
   if @callback_of(job) is none { "lasted" } else { "called_back" }
 }
 
@@ -46,6 +63,7 @@ pub fn Model.is_rated(self, job: Job) -> Bool { @outcome(job) is "lasted" | "cal
 // Returns the status that the server refuses this visit with, if it does.
 pub fn Model.refusal(self, job: Job) -> Int? {
   if not (job.called <= job.visited <= @today) { return 400 }
+  if job.decision is not none and job.advice is none { return 400 }
   is_tie = @jobs.any(other => {
     other.id != job.id and other.drain == job.drain and other.visited == job.visited
   })
@@ -131,7 +149,7 @@ pub fn Model.troubles(self, in_period: [Job], until: Int?) -> List<Trouble> {
       drain,
       visits: jobs.size,
       callbacks: jobs.count(job => @fix_of(job) is not none),
-      declined: jobs.count(job => job.is_declined),
+      declined: jobs.count(job => job.decision == "declined"),
       cause: main.cause,
       last: jobs.map(job => job.visited).max() else panic("no group is empty"),
       repaired,

@@ -13,6 +13,7 @@ fn add_visits() {
   _ = new_visit(mill, owls, "2026-07-02", "roots", "root_cutting")
   declined = new_visit(high, moles, "2026-08-01", "grease", "rodding")
   _ = owner().patch("/visits/{declined}", `{"advised_repair":"other","repair_decision":"declined"}`)
+  _ = scenes.new_repair(high, "2026-08-03", "other")  // So the Owls aren't excused too.
   for date in ["2026-08-05", "2027-02-20", "2027-02-25"] {
     _ = new_visit(high, owls, date, "grease", "jetting")
   }

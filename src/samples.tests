@@ -15,8 +15,13 @@ pub fn visit_on(number: Int) -> Visit {
     guarantee_days: 30,
     cause: :grease,
     method: :rodding,
-    is_repair_declined: false,
+    advised_repair: none,
+    repair_decision: none,
   }
+}
+
+pub fn declined_on(number: Int) -> Visit {
+  Visit { ..visit_on(number), advised_repair: :relining, repair_decision: :declined }
 }
 
 pub fn repair_on(number: Int, repair: Repair = :relining) -> RepairDone {

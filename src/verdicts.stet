@@ -12,6 +12,7 @@ pub data Verdict {
   callback_of: Int?,     // The visit that this one is charged to
   called_back_by: Int?,  // The visit that's charged to this one
   episode_id: Int,       // The visit that began its episode
+  excused_by: Int?,      // The visit whose declined repair excuses this one
 }
 
 pub Verdict is Json { writes_null = true }
@@ -22,19 +23,21 @@ pub fn outcome(drain: History, at: Size, now: Moment) -> Outcome {
   require at < drain.visits.size
   spec this = drain.visits[at]
   spec is_over = now >= this.visited_at + 24h * this.guarantee_days
+  spec is_excused = drain.excused_by(at) is not none
   spec has_callback = any other in drain.visits { is_callback_of(drain.visits, other, this) }
   claim (result == :in_guarantee) == not is_over
-  claim (result == :excused) == (is_over and this.is_repair_declined)
-  claim (result == :called_back) == (is_over and not this.is_repair_declined and has_callback)
+  claim (result == :excused) == (is_over and is_excused)
+  claim (result == :called_back) == (is_over and not is_excused and has_callback)
 
   // Nobody is blamed for a declined repair, or for a drain that no crew went back to.
   claim if result == :called_back {
-    not this.is_repair_declined and any other in drain.visits { other.visited_at > this.visited_at }
+    this.repair_decision != :declined
+      and any other in drain.visits { other.visited_at > this.visited_at }
   }
 
   visit = drain.visits[at]
   if now < visit.guarantee_ends_at() { return :in_guarantee }
-  if visit.is_repair_declined { return :excused }
+  if drain.excused_by(at) is not none { return :excused }
   if drain.callback(at) is none { :lasted } else { :called_back }
 }
 
@@ -52,6 +55,7 @@ pub fn judge(drain: History, now: Moment) -> List<Verdict> {
       callback_of: fix.map(other => drain.visits[other].id),
       called_back_by: drain.callback(at).map(other => drain.visits[other].id),
       episode_id: if fix is some(other) { verdicts[other].episode_id } else { visit.id },
+      excused_by: drain.excused_by(at).map(other => drain.visits[other].id),
     })
   }
 
@@ -65,6 +69,7 @@ spec fn is_right(verdicts: [Verdict], at: Size, drain: History, now: Moment) -> 
     and verdict.guarantee_ends_at
       == drain.visits[at].visited_at + 24h * drain.visits[at].guarantee_days
     and verdict.called_back_by == drain.callback(at).map(other => drain.visits[other].id)
+    and verdict.excused_by == drain.excused_by(at).map(other => drain.visits[other].id)
     and match drain.charged_to(at) {
       some(fix) => verdict.callback_of == drain.visits[fix].id
         and verdict.episode_id == verdicts[fix].episode_id

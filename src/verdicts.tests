@@ -1,4 +1,4 @@
-import ./samples { day, visit_on }
+import ./samples { day, declined_on, repair_on, visit_on }
 
 fn outcomes(visits: [Visit], now: Moment) -> List<Outcome> {
   judge(History.of(visits), now).map(verdict => verdict.outcome)
@@ -18,21 +18,44 @@ test "a visit isn't rated until its guarantee ends, even if it has already faile
   expect outcomes(visits, day(35)) == [:called_back, :lasted]
 }
 
-test "a declined repair excuses its own visit and no other" {
-  visits = [
-    visit_on(0),
-    Visit { ..visit_on(5), is_repair_declined: true },
-    visit_on(9),
-    visit_on(12),
-  ]
-  expect outcomes(visits, day(99)) == [:called_back, :excused, :called_back, :lasted]
+test "a declined repair excuses its own visit and the callbacks that follow, and none before" {
+  visits = [visit_on(0), declined_on(5), visit_on(9), visit_on(12)]
+  expect outcomes(visits, day(99)) == [:called_back, :excused, :excused, :excused]
+  expect outcomes(visits, day(39)) == [:called_back, :excused, :excused, :in_guarantee]
 
   // The callback is still linked to the excused visit, and isn't passed back to the one before.
   expect judge(History.of(visits), day(99))[2].callback_of == 5
 }
 
 test "a declined repair earns no credit if the fix lasts" {
-  expect outcomes([Visit { ..visit_on(0), is_repair_declined: true }], day(99)) == [:excused]
+  expect outcomes([declined_on(0)], day(99)) == [:excused]
+}
+
+fn excuses(visits: [Visit], repairs: [history.RepairDone] = []) -> List<Int?> {
+  judge(History.of(visits, repairs), day(0)).map(verdict => verdict.excused_by)
+}
+
+test "a repair ends an excuse if it's from the advice's very moment up to the callback's" {
+  visits = [declined_on(5), Visit { ..visit_on(9), called_at: day(7) }, visit_on(12)]
+  expect excuses(visits, [repair_on(4), repair_on(7, :descaling), repair_on(13)]) == [5, 5, 5]
+  expect excuses(visits, [repair_on(each(5, 8, 9))]) == [5, none, none]
+  expect excuses(visits, [repair_on(each(10, 12))]) == [5, 5, none]
+}
+
+test "advice is compared with the declined repair, even if a visit between advised nothing" {
+  again = Visit { ..visit_on(12), advised_repair: :relining }
+  expect excuses([declined_on(5), visit_on(9), again, visit_on(20)]) == [5, 5, 5, 5]
+}
+
+test "an excuse that has ended doesn't come back with its cause" {
+  other_cause = Visit { ..visit_on(9), cause: :wipes }
+  expect excuses([declined_on(5), other_cause, visit_on(12)]) == [5, none, none]
+}
+
+test "a second refusal takes the place of the first" {
+  visits = [declined_on(5), Visit { ..declined_on(9), advised_repair: :descaling }, visit_on(12)]
+  expect excuses(visits, [repair_on(10, :relining)]) == [5, 9, 9]
+  expect excuses(visits, [repair_on(10, :descaling)]) == [5, 9, none]
 }
 
 expect judge(History(), day(0)).is_empty()

@@ -56,9 +56,18 @@ def check_reports():
           select *, coalesce(
             lead(called_at) over by_drain < visited_at + interval '720 hours', false)::int as failed
           from visit window by_drain as (partition by drain_id order by visited_at)),
+        linked as (
+          select *, coalesce(lag(failed) over by_drain = 1 and lag(cause) over by_drain = cause, false)
+            as is_same_trouble
+          from judged window by_drain as (partition by drain_id order by visited_at)),
+        runs as (
+          select *, max(visited_at) filter (where not is_same_trouble) over so_far as began_at,
+            max(visited_at) filter (where repair_decision = 'declined') over so_far as declined_at
+          from linked window so_far as (partition by drain_id order by visited_at)),
         rated as (
-          select *, avg(failed) over (partition by cause) as chance from judged
-          where visited_at + interval '720 hours' <= now() and repair_decision is null)
+          select *, avg(failed) over (partition by cause) as chance from runs
+          where visited_at + interval '720 hours' <= now()
+            and (declined_at is null or declined_at < began_at))
         select crew_id, count(*), sum(failed), sum(chance) from rated group by crew_id""")
     ranking = {line["crew_id"]: line for line in call("GET", "/reports/crews")["crews"]}
     rates = call("GET", "/reports/rates")
