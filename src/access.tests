@@ -45,6 +45,7 @@ fn set_up_crew(name: Str) -> Customer {
       "/properties/*",
       "/drains/*",
       "/repairs/*",
+      "/advice",
       "/reports/*",
       "POST /crews",
       "POST /calls",

@@ -45,6 +45,7 @@ table parameters_of(route: Str) -> Str {
   "/properties"             => "after limit address"
   "/calls"                  => "after limit drain_id crew_id is_open"
   "/visits"                 => "after limit drain_id crew_id"
+  "/advice"                 => "after limit status drain_id crew_id"
   else                      => "after limit"
 }
 
@@ -58,7 +59,7 @@ test "each report and paged list takes its own parameters, and names any other i
       if has_pages or route.starts_with("/reports/") { route } else { none }
     })
 
-    expect routes.size == 10
+    expect routes.size == 11
     known = Set.of(routes.flat_map(route => parameters_of(route).words().map(name => "{name}")))
     names = known.keys().flat_map(name => [name, name.upper_ascii(), "{name}s", "{name[1..]}"])
     for route in routes {

@@ -10,6 +10,7 @@ import server/db { Db }
 import server/http
 import ./access
 import ./accounts
+import ./advice
 import ./calls
 import ./chronic
 import ./comparison
@@ -30,6 +31,7 @@ fn add_routes(edit router: http.Router<access.Identity>) {
   visits.add_routes(edit router)
   episodes.add_routes(edit router)
   repairs.add_routes(edit router)
+  advice.add_routes(edit router)
 
   // A report reads every visit. Without a time limit of its own, it would be stopped after 250 ms
   // of CPU time whenever its core was busy.

@@ -22,6 +22,7 @@ type Delay = Int where 0 <= it <= 4
 type Guarantee = Int where 1 <= it <= 5
 type Decision = accepted | declined
 type Kind = relining | descaling
+type Status = done | superseded | accepted | declined | awaiting
 
 data Entry {
   drain: Id,
@@ -194,6 +195,8 @@ data Question {
   cause: Cause? = none,
   method: Method? = none,
   min_visits: Id? = none,
+  drain: Id? = none,
+  status: Status? = none,
 }
 
 fn Question.until(self) -> Int? { @length.map(length => (@from else 0) + length) }
@@ -278,6 +281,32 @@ fn check_chronic(model: Model, asked: Question) {
   })
 }
 
+fn check_advice(model: Model, asked: Question) {
+  status = asked.status?.name
+  expected = model.jobs.reversed()
+    .filter(
+      job => job.crew == (asked.crew else job.crew) and job.drain == (asked.drain else job.drain)
+    )
+    .filter(job => status is none or status == model.advice_status(job))
+    .filter_map(job => {
+      state = "{quoted(model.advice_status(job))} {or_null(model.repair_of(job)?.id)}"
+      "{job.id} {quoted("{job.drain} Mill Lane")} {quoted(try job.advice)} {state}"
+    })
+
+  filters = given("status", status) + given("drain_id", asked.drain) + given("crew_id", asked.crew)
+  var after = ""
+  for at in 0..max(expected.size, 1) by 3 {
+    page = owner().get("/advice?limit=3&after={after}&{filters.join("&")}")
+    expect rows(page, "items", "visit_id address advised_repair status repair_id")
+      == expected[at..].first_items(3)
+    if at + 3 < expected.size {
+      after = page.text_at("next")
+    } else {
+      expect not page.body.contains(`"next"`)
+    }
+  }
+}
+
 fn play(actions: [Action], questions: [Question]) {
   with_server(() => {
     for id in ids { _ = (new_crew("Crew {id}"), new_drain("{id} Mill Lane")) }
@@ -292,6 +321,7 @@ fn play(actions: [Action], questions: [Question]) {
       check_rates(company.model, asked)
       check_crews(company.model, asked)
       check_chronic(company.model, asked)
+      check_advice(company.model, asked)
     }
   })
 }
@@ -355,8 +385,8 @@ test "they still agree after a busy few months" (actions: Actions, asked: Questi
 
   play(opening + actions, [
     Question {},
-    Question { from: 4, length: 4, min_visits: 1 },
-    Question { from: 2, crew: 3, method: :rodding },
+    Question { from: 4, length: 4, min_visits: 1, status: :superseded },
+    Question { from: 2, crew: 3, method: :rodding, drain: 1, status: :done },
     Question { length: 7, cause: :roots, min_visits: 2 },
     asked,
   ])

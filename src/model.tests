@@ -48,6 +48,26 @@ pub fn Model.excuse_of(self, job: Job) -> Job? {
   if still_stands { refused } else { none }
 }
 
+pub fn Model.repair_of(self, job: Job) -> Repair? {
+  @carrying_out(job).min_by(repair => repair.made)
+}
+
+pub fn Model.advice_status(self, job: Job) -> Text {
+  if @repair_of(job) is not none { return "done" }
+  again = @jobs.filter(other => {
+    other.drain == job.drain and other.visited > job.visited and other.advice == job.advice
+  })
+
+  match job.decision {
+    some(decision) => if again.any(other => other.decision is not none) {
+      "superseded"
+    } else {
+      decision
+    }
+    none => if again.is_empty() { "awaiting" } else { "superseded" }
+  }
+}
+
 pub fn Model.outcome(self, job: Job) -> Text {
   if @today < job.visited + job.guarantee { return "in_guarantee" }
   if @excuse_of(job) is not none { return "excused" }
