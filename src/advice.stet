@@ -4,7 +4,7 @@ import sql { Row }
 import server/db { Page }
 import server/http
 import server/verbs { Verbs }
-import ./access { Office }
+import ./access { Office, Visits }
 import ./input { Paging, QueryOnly }
 import ./work { Decision, Repair }
 
@@ -14,6 +14,12 @@ pub fn add_routes(edit router: http.Router<access.Identity>) {
 
 type Status = done | superseded | accepted | declined | awaiting
 Status is Json, Row
+
+table decision_for(status: Status?) -> Decision? {
+  some(:accepted) => :accepted
+  some(:declined) => :declined
+  else            => none
+}
 
 data Advice is Row {
   visit_id: Int,
@@ -31,7 +37,7 @@ Advice is Json { writes_null = true }
 
 // The database works out each status, so that a page that's filtered by it is still full. Each
 // search is in order of time and stops at its first match, which keeps a long history cheap.
-fn all_advice(office: Office) -> sql.Rows<Advice> {
+fn advice_of(office: Office, visits: sql.Rows<Visits>) -> sql.Rows<Advice> {
   """
     select visit.id as visit_id, visit.drain_id, property.address, drain.label as drain_label,
       visit.crew_id, visit.visited_at, visit.advised_repair, done.id as repair_id,
@@ -47,7 +53,7 @@ fn all_advice(office: Office) -> sql.Rows<Advice> {
         when visit.repair_decision = {Decision.declined} then {Status.declined}
         else {Status.awaiting}
       end as status
-    from {access.visits(office)}
+    from {visits}
     join {access.drains(office)} on drain.id = visit.drain_id
     join {access.properties(office)} on property.id = drain.property_id
     left join lateral (
@@ -67,9 +73,16 @@ fn list_advice(
   paging: Paging,
   _: QueryOnly<Filter, Paging>,
 ) -> Page<Advice> {
-  var rows = all_advice(office)
+  var visits = access.visits(office).read_only()
+  if filter.drain_id is some(id) { visits = visits.where("drain_id = {id}") }
+  if filter.crew_id is some(id) { visits = visits.where("crew_id = {id}") }
+
+  // This only saves working out a status that couldn't match.
+  if decision_for(filter.status) is some(decision) {
+    visits = visits.where("repair_decision = {decision}")
+  }
+
+  var rows = advice_of(office, visits)
   if filter.status is some(status) { rows = rows.where("status = {status}") }
-  if filter.drain_id is some(id) { rows = rows.where("drain_id = {id}") }
-  if filter.crew_id is some(id) { rows = rows.where("crew_id = {id}") }
   db.page<Advice>(rows, "visit_id desc", paging.page())
 }

@@ -25,7 +25,7 @@ def call(method, path, body=None):
     with urllib.request.urlopen(request, timeout=60) as reply:
         text = reply.read()
     print(f"{method} {path}: {len(text)} bytes in {time.monotonic() - began:.2f} s")
-    return json.loads(text) if path != "/healthz" else None
+    return json.loads(text) if text and path != "/healthz" else None
 
 
 def wait_until_up():

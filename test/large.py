@@ -2,7 +2,7 @@
 """Runs the built server on a large history, and checks its reports against SQL that's written
 another way. The reports read visits in batches, which only a large table exercises."""
 import os
-from collections import Counter
+from collections import Counter, defaultdict
 from fractions import Fraction
 from math import ceil
 
@@ -105,7 +105,83 @@ def check_worst_drain():
     assert len(call("GET", "/properties?address=99")["items"]) == 100
 
 
+def add_repairs():
+    # The worst drain becomes one long episode under one refusal, with a repair of another kind at
+    # each visit. Its relining comes halfway through. The other drains get a mix.
+    sql("""
+        update visit set cause = 'roots', repair_decision = null,
+          advised_repair = case when id % 2 = 0 then 'relining' end where drain_id = 1;
+        update visit set advised_repair = 'relining', repair_decision = 'declined'
+          where id = (select id from visit where drain_id = 1 order by visited_at limit 1);
+        update visit set advised_repair = (array['relining', 'descaling', 'other'])[1 + id % 7],
+          repair_decision = case when id % 7 < 3 then (array['accepted', 'declined'])[1 + id % 5] end
+          where drain_id > 1;
+        insert into repair (drain_id, repair, repaired_at, notes)
+          select drain_id, 'descaling', visited_at, '' from visit where drain_id = 1 or id % 10 = 0;
+        analyze visit, repair""")
+    [[halfway]] = sql(f"""
+        select to_json(visited_at) #>> '{{}}' from visit where drain_id = 1
+        order by visited_at offset {WORST_DRAIN_VISITS // 2} limit 1""")
+    relining = {"repair": "relining", "repaired_at": halfway, "notes": "🚽" * 2000}
+    return call("POST", "/drains/1/repairs", relining)
+
+
+def check_long_refusal(relining):
+    def excused():
+        episodes = call("GET", "/drains/1/episodes")["items"]
+        first = episodes[0]["id"]
+        return [visit["verdict"]["excused_by"] == first for visit in episodes[0]["visits"]]
+
+    before, half = excused(), WORST_DRAIN_VISITS // 2
+    assert len(before) >= WORST_DRAIN_VISITS and all(before[:half]) and not any(before[half:])
+    assert call("GET", "/drains/1/repairs")["items"][0] == relining
+    call("DELETE", f"/repairs/{relining['id']}")
+    assert all(excused())
+
+
+def check_cures():
+    wanted = dict(sql("""
+        select drain_id, count(*) filter (where visited_at > last) from visit
+        join (select drain_id, max(repaired_at) as last from repair group by 1) done using (drain_id)
+        group by 1"""))
+    for line in call("GET", "/reports/chronic-drains?from=2000-01-01T00:00:00Z&limit=1000")["drains"]:
+        assert str(line["visits_since_repair"]) == wanted.get(str(line["drain_id"]), "None"), line
+
+
+def check_advice():
+    # This goes back in time, remembering what comes later for each drain and kind of repair.
+    events = sql("""
+        select id, drain_id, kind, decision, is_repair from (
+          select id, drain_id, advised_repair as kind, repair_decision as decision, visited_at as at,
+            false as is_repair from visit where advised_repair is not null
+          union all select id, drain_id, repair, null, repaired_at, true from repair) event
+        order by at desc, is_repair desc""")
+    repairs, advised, decided, wanted = {}, set(), set(), defaultdict(list)
+    for id, drain_id, kind, decision, is_repair in events:
+        key = drain_id, kind
+        if is_repair == "t":
+            repairs[key] = int(id)
+            continue
+        is_superseded = key in (decided if decision else advised)
+        status = "done" if key in repairs else "superseded" if is_superseded else decision
+        wanted[status or "awaiting"].append((int(id), int(drain_id), repairs.get(key)))
+        advised.add(key)
+        if decision:
+            decided.add(key)
+
+    assert len(wanted) == 5
+    for status, items in wanted.items():
+        for query, shown in ("", items), ("&drain_id=1", [item for item in items if item[1] == 1]):
+            page = call("GET", f"/advice?status={status}{query}")["items"]
+            listed = [(item["visit_id"], item["drain_id"], item["repair_id"]) for item in page]
+            assert listed == sorted(shown, reverse=True)[:100], (status, query)
+
+
 with running_server():
     fill()
     check_reports()
     check_worst_drain()
+    relining = add_repairs()
+    check_cures()
+    check_advice()
+    check_long_refusal(relining)
