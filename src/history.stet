@@ -99,7 +99,16 @@ fn History.repairs_between(self, first: Moment, last: Moment) -> [RepairDone] {
 // Returns the position of the visit whose declined repair excuses this one, if any does.
 pub fn History.excused_by(self, at: Size) -> Size? {
   require at < @visits.size
+  spec this = @visits[at]
   claim result == excuse_of(@visits, @repairs, at)
+  claim (result == at) == (this.repair_decision == :declined)
+
+  // Nobody is excused without a refusal, or by one whose repair had been made when they came.
+  claim if result is some(excuse) {
+    excuse <= at
+      and @visits[excuse].repair_decision == :declined
+      and (excuse == at or not is_carried_out_by(this.visited_at, @visits[excuse], @repairs))
+  }
 
   @excuses[at]
 }
@@ -162,7 +171,9 @@ spec fn is_carried_out_by(time: Moment, advice: Visit, repairs: [RepairDone]) ->
 
 // A callback is charged to the visit just before it, as `charged_to` shows.
 spec fn excuse_of(visits: [Visit], repairs: [RepairDone], at: Int) -> Int? {
-  claim if result is some(excuse) { 0 <= excuse <= at }
+  claim if result is some(excuse) {
+    0 <= excuse <= at < visits.size and visits[excuse].repair_decision == :declined
+  }
 
   visit = try visits.get(at)
   if visit.repair_decision == :declined { return at }

@@ -76,3 +76,25 @@ spec fn is_right(verdicts: [Verdict], at: Size, drain: History, now: Moment) -> 
       none => verdict.callback_of is none and verdict.episode_id == drain.visits[at].id
     }
 }
+
+// A refusal never reaches into a later episode.
+pub proof fn an_excuse_stays_in_its_episode(drain: History, now: Moment, at: Size) {
+  require at < drain.visits.size
+  claim if drain.excused_by(at) is some(excuse) {
+    judge(drain, now)[excuse].episode_id == judge(drain, now)[at].episode_id
+  }
+
+  if at > 0 { an_excuse_stays_in_its_episode(drain, now, at - 1) }
+}
+
+// Whatever repairs a drain has, its visits have the same charges, episodes and guarantees.
+pub proof fn a_repair_is_never_a_callback(one: History, other: History, now: Moment, at: Size) {
+  require one.visits == other.visits and at < one.visits.size
+
+  spec before = judge(one, now)[at]
+  spec after = judge(other, now)[at]
+  claim after == Verdict { ..before, outcome: after.outcome, excused_by: after.excused_by }
+  claim if before.excused_by is none and after.excused_by is none { after == before }
+
+  if at > 0 { a_repair_is_never_a_callback(one, other, now, at - 1) }
+}
