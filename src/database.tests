@@ -42,3 +42,24 @@ test "a token that an older build stored for the first owner works until it's re
     expect holder.get("/accounts").status() == 401
   })
 }
+
+const declined_and_called_back: Sql = """
+  insert into crew (name, name_key) values ('Moles', 'moles');
+  insert into property (address, address_key) values ('Mill Lane', 'mill lane');
+  insert into drain (property_id, label, label_key) values (1, 'Main', 'main');
+  insert into call (drain_id, crew_id, problem, received_at) values
+    (1, 1, '', '2026-06-01 02:00Z'), (1, 1, '', '2026-06-10 02:00Z');
+  insert into visit (call_id, drain_id, crew_id, called_at, visited_at, guarantee_days,
+      cause, method, notes)
+    select id, 1, 1, received_at, received_at, 30, 'roots', 'rodding', '' from call order by id;
+  update visit set advised_repair = 'relining', repair_decision = 'declined' where id = 1
+  """
+
+test "a refusal that an older build stored excuses its callback, until a repair is recorded" {
+  test_db.run(main.main, Migrations.steps[..10], inserts: [declined_and_called_back], () => {
+    expect owner().get("/visits/2").int_at("verdict.excused_by") == 1
+    expect owner().get("/advice").text_at("items.0.status") == "declined"
+    _ = scenes.new_repair(1, "2026-06-05")
+    expect scenes.outcome(1) == "excused" and scenes.outcome(2) == "lasted"
+  })
+}
