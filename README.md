@@ -10,9 +10,23 @@ one outcome, and only the last two count toward a rate:
 | Outcome | Meaning |
 |-|-|
 | `in_guarantee` | Its guarantee is still running |
-| `excused` | The customer declined the repair that the crew advised |
+| `excused` | It has an `excused_by`, because a customer declined a repair |
 | `called_back` | A callback is charged to it |
 | `lasted` | None is |
+
+A **repair** is lasting work that the office records. It isn't a visit, and is never a callback. It
+**carries out** a visit's advice if it's of that kind, on that drain, and at or after the visit's time.
+
+A verdict's `excused_by` is the id of the visit whose declined repair excuses it, or null. A visit with
+a declined repair names itself, even once that repair is made. A callback, by any crew, takes the
+`excused_by` of the visit that it's charged to, if all of these hold:
+- The two visits have the same cause.
+- The callback advises nothing, or advises the declined repair again and has no decision.
+- No repair at or before the callback's `visited_at` carries out the declined advice.
+
+**The excuse rests on the recorded cause, and on repairs that we're told of.** A crew that records the
+same cause is excused, whatever it really found. If a customer has the work done elsewhere, callbacks
+go on being excused until the office records that repair.
 
 A crew's **expected** callbacks are its rated visits for each cause, times the whole company's
 callback rate for that cause. That rate includes the crew's own visits, so the more of a cause it
@@ -69,6 +83,9 @@ owner. Bodies are JSON, a field in brackets is optional, and a time is RFC 3339 
 | `POST /calls/:id/visit` | Office, or its crew | `cause`, `method`, [`visited_at`, `advised_repair`, `notes`] |
 | `PATCH`, `DELETE /visits/:id` | Office | Any of those, or `repair_decision` (`accepted`, `declined` or null) |
 | `GET /visits`, `/visits/:id` | Office, or its crew | [`?drain_id`, `crew_id`]. Each visit has its `verdict` |
+| `POST /drains/:id/repairs` | Office | `repair`, [`repaired_at`, `notes`]. A time in the future gets 400, and the same drain, kind and time again gets 409 |
+| `GET /drains/:id/repairs`, `DELETE /repairs/:id` | Office | |
+| `GET /advice` | Office | [`?status`, `drain_id`, `crew_id`] |
 | `GET /reports/rates` | Owner | [`?from`, `until`, `crew_id`, `cause`, `method`] |
 | `GET /reports/crews` | Owner | [`?from`, `until`] |
 | `GET /reports/chronic-drains` | Owner | [`?from`, `until`, `min_visits`, `limit`, `offset`] |
@@ -85,13 +102,29 @@ unless it issues a token.
 The three reports, and every list that has pages, answer 400 to a query parameter that they don't
 take, even an empty one. The reply's `field` names it.
 
+`/advice` has an item for each visit that advised a repair. Its `status` is the first that fits:
+
+| Status | Meaning |
+|-|-|
+| `done` | A repair carries it out. `repair_id` is the earliest by time, and is otherwise null |
+| `superseded` | A later visit to that drain advises the same repair. Advice with a decision is only superseded by advice with one |
+| `accepted`, `declined` | The customer's decision |
+| `awaiting` | The customer has yet to answer |
+
+A chronic drain's `last_repaired_at` is the time of its latest repair of any kind, even one before the
+period. With an `until`, only repairs before it count. `visits_since_repair` counts the period's visits
+strictly after that time. Both are null without such a repair. `declined_repairs` counts only the
+visits' own decisions.
+
 If a visit has a decision, a correction that changes `advised_repair` has to give `repair_decision`
 too, or it gets 400. Send the same decision if the advice was a typo, or null if the customer has yet
 to answer. Sending the same advice again isn't a change, and a decision needs an advised repair.
 
-Entering a `received_at` or a `visited_at` before 2000-01-01T00:00:00Z, or correcting one to such a
-time, gets 400. A wrong date from 2000 on can't be caught, and can still hide or move a callback.
-Records that already have an earlier time are read and counted, and can be removed or put right. To
+Entering a `received_at`, a `visited_at` or a `repaired_at` before 2000-01-01T00:00:00Z, or correcting
+one to such a time, gets 400. A wrong date from 2000 on can't be caught, and can still hide or move a
+callback, or end an excuse at the wrong visit.
+
+Records already dated before 2000 are read and counted, and can be removed or put right. To
 put right a call that has a visit, remove the visit, correct the call, and record the visit again. A
 report's `from` and `until` can be any time.
 
@@ -101,9 +134,13 @@ Proved, for any history of a drain:
   the visit or its call. No visit is charged with two callbacks.
 - A callback is in the episode of the visit that it's charged to, and any other visit begins one.
   Grouping visits into episodes lists each once, under the episode that its verdict names.
-- A visit is `called_back` exactly when its guarantee is over, no repair was declined, and it has a
-  callback.
+- A visit's `excused_by` is exactly what the rule above gives. Nobody is excused unless a repair was
+  declined on that visit, or on an earlier one in its episode whose advice hadn't yet been carried out.
+- Once its guarantee is over, a visit is `excused` exactly when it has an `excused_by`, and
+  `called_back` exactly when it has a callback and no excuse.
+- Repairs change no charge, episode or guarantee, and only change an outcome by way of an excuse.
 - A chronic drain's visits, callbacks, declined repairs, main cause and last visit are the period's.
+  Its last repair, and its visits since, are as described above.
 
 Proved, for any drains and crews that a report is given:
 - Splitting rows into histories loses no visit, repeats none, and never cuts a drain in two.
@@ -131,17 +168,25 @@ Checked at run time: rows come in order of drain and time, and a visit's time is
 now. The database's constraints allow one visit for each call, none before its call, and one at a time
 on a drain.
 
-Only tested: the SQL, the handlers and the JSON, grouping stored visits by drain and matching them to
-their verdicts, that an episode is listed in one piece, the chronic list's threshold, default period
-and pages, which names count as the same, who may see and change what, refusing unknown parameters
-and times before 2000, keeping a decision with its repair, and that a refusal changes nothing. The
-tests:
-- compare verdicts, episodes and all three reports with a plain model, as visits are entered late,
-  moved, corrected and removed, customers decide, the guarantee changes and time passes
-- try every route as each role, and check that no reply to a crew depends on what another crew found
+Only tested: recording and removing repairs, that a history gets all of its drain's repairs, and the
+whole advice list, whose statuses are worked out in SQL.
+
+So are the rest of the SQL, the handlers and the JSON, grouping stored visits by drain and matching
+them to their verdicts, that an episode is listed in one piece, the chronic list's threshold, default
+period and pages, which names count as the same, who may see and change what, refusing unknown
+parameters and times before 2000, keeping a decision with its repair, and that a refused request
+changes nothing. The tests:
+- compare verdicts, episodes, advice and all three reports with a plain model, as visits are entered
+  late, moved, corrected and removed, customers decide, repairs are recorded and removed, the
+  guarantee changes and time passes
+- try every route as each role, and check that no reply to a crew depends on what another crew found,
+  except by way of its own excuse
 - try each report and paged list with the others' parameters, each kind of correction to advice and
   decisions, and each way of entering a time
 - race writers, and revoke tokens while their requests are arriving
-- check the reports on 100,000 visits against separate SQL, and ask for six at once on 500,000
+- check the reports and the advice on 100,000 visits against separate code, and ask for six reports
+  at once on 500,000
 
-On a million visits, a report took from 2 to 5 seconds on four cores. Its time limit is 60 seconds.
+On a million visits, a report took from 1 to 5 seconds on four cores. Its time limit is 60 seconds. A
+page of advice usually took under a second. When all of those visits had advice, searching them for a
+status that none had took up to 10 seconds.
