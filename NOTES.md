@@ -1,7 +1,12 @@
 # Notes
 
 ## Open questions about the spec
-None.
+- **May a crew record that a customer declined?** The ticket "Take the customer's answer with the
+  visit" lets a visit be sent as `declined`, and doesn't say by whom. Rule 6 says that a crew can't,
+  and the ticket doesn't lift it. A refusal excuses the visit and the callbacks that follow, so a crew
+  could take its own failed fixes out of the rates. For now a crew can send `accepted`, but its
+  `declined` gets 400. So a refusal on the doorstep still has to go through the office, and the
+  advice is `awaiting` until it does.
 
 ## Rules that must always hold
 1. A callback is charged to exactly one visit: the latest earlier one on that drain, whatever order
@@ -22,13 +27,16 @@ None.
 11. Nobody is excused unless a customer declined a repair on that visit, or on an earlier one in its
     episode whose advice hadn't yet been carried out.
 12. Verdicts, advice and reports follow the records as they stand, in whatever order they were
-    entered, corrected or removed.
+    entered, corrected or removed. A decision counts the same whether it came with its visit or by a
+    correction.
 
 Rule 6 stops at what a crew reports, which is taken on trust. Its choice of `visited_at` can change its
 own verdicts and another crew's, and its choice of cause changes its expected callbacks and weights.
-Its cause and advice also decide whether an earlier refusal excuses it, and the crews that follow. A
-callback that it never records isn't counted. The office's checks are `GET /calls?is_open=true` and
-each visit's `called_at` beside its `visited_at`, and it can record or correct the visit itself.
+Its cause, its advice and an `accepted` also decide whether an earlier refusal excuses it, and the crews
+that follow. Its `accepted` keeps the advice off the `awaiting` list, and supersedes earlier advice of
+that repair, even if it was declined. A callback that it never records isn't counted. The office's
+checks are `GET /calls?is_open=true` and each visit's `called_at` beside its `visited_at`, and it can
+record or correct the visit itself.
 
 ## Other rules
 - The guarantee is 30 days of 24 hours, or the setting GUARANTEE_DAYS. Each visit keeps the length
