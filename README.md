@@ -80,8 +80,8 @@ owner. Bodies are JSON, a field in brackets is optional, and a time is RFC 3339 
 | `GET /properties/:id/drains`, `/drains/:id`, `/drains/:id/episodes` | Office | |
 | `POST /calls`, `PATCH`, `DELETE /calls/:id` | Office | `drain_id`, [`received_at`, `problem`, `crew_id`] |
 | `GET /calls`, `/calls/:id` | Office, or its crew | [`?drain_id`, `crew_id`, `is_open`] |
-| `POST /calls/:id/visit` | Office, or its crew | `cause`, `method`, [`visited_at`, `advised_repair`, `notes`] |
-| `PATCH`, `DELETE /visits/:id` | Office | Any of those, or `repair_decision` (`accepted`, `declined` or null) |
+| `POST /calls/:id/visit` | Office, or its crew | `cause`, `method`, [`visited_at`, `advised_repair`, `repair_decision`, `notes`]. A decision is `accepted`, `declined` or null, and only the office can send `declined` |
+| `PATCH`, `DELETE /visits/:id` | Office | Any of those |
 | `GET /visits`, `/visits/:id` | Office, or its crew | [`?drain_id`, `crew_id`]. Each visit has its `verdict` |
 | `POST /drains/:id/repairs` | Office | `repair`, [`repaired_at`, `notes`]. A time in the future gets 400, and the same drain, kind and time again gets 409 |
 | `GET /drains/:id/repairs`, `DELETE /repairs/:id` | Office | |
@@ -116,9 +116,14 @@ period. With an `until`, only repairs before it count. `visits_since_repair` cou
 strictly after that time. Both are null without such a repair. `declined_repairs` counts only the
 visits' own decisions.
 
+A decision can be sent with its visit, or added, changed or cleared by a correction. One with no advised
+repair gets 400, and so does a crew's `declined`, since it would excuse that crew's own callbacks. The
+visit then isn't recorded, and its call stays open. The crew can send it again without the decision,
+for the office to add.
+
 If a visit has a decision, a correction that changes `advised_repair` has to give `repair_decision`
 too, or it gets 400. Send the same decision if the advice was a typo, or null if the customer has yet
-to answer. Sending the same advice again isn't a change, and a decision needs an advised repair.
+to answer. Sending the same advice again isn't a change.
 
 Entering a `received_at`, a `visited_at` or a `repaired_at` before 2000-01-01T00:00:00Z, or correcting
 one to such a time, gets 400. A wrong date from 2000 on can't be caught, and can still hide or move a

@@ -14,6 +14,7 @@ import server/verbs
 import ./calls { Call }
 import ./chronic { Site }
 import ./history
+import ./work { Decision }
 
 // ## Callers
 
@@ -206,6 +207,11 @@ pub fn visits_seen_by(user: User) -> sql.Rows<Visits> { visits_to_record(user).r
 pub fn visits_to_record(user: User) -> sql.Writable<Visits, sql.Everyone> {
   if user.office is not none { return Visits.rows() }
   Visits.rows().restrict_to("crew_id = (select own.crew_id from {crew_of(user)} own)")
+}
+
+// Only the office may say that a customer declined, or a crew could excuse its own callbacks.
+pub fn may_record_decision(user: User, decision: Decision?) -> Bool {
+  user.office is not none or decision != :declined
 }
 
 // Every crew's visits, since a verdict depends on them all. package.stet lets only

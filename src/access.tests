@@ -27,7 +27,8 @@ fn set_up_crew(name: Str) -> Customer {
 
   _ = scenes.new_repair(drain_id, "2027-01-04")
 
-  // The test can't make these requests up by itself.
+  // The test can't make these requests up by itself. It also asks for a visit that's sent as
+  // declined, but only the office can send one, and it would then call that route untested.
   _ = member.get("/visits?after={member.get("/visits?limit=1").text_at("next")}")
   _ = new_crew("{name} reserve")
   _ = member.get("/crews?after={member.get("/crews?limit=1").text_at("next")}")
@@ -58,7 +59,7 @@ fn set_up_crew(name: Str) -> Customer {
       ([member], "select * from repair"),
       ([member], "select account::text from account"),
       ([member], "select * from visit where id = any({visit_ids})"),
-      ([member], "select id from visit where repair_decision is not null"),
+      ([member], "select id from visit where repair_decision = 'declined'"),
     ],
   }
 }

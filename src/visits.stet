@@ -71,6 +71,7 @@ data NewVisit is Json {
   cause: Cause,
   method: Method,
   advised_repair: Repair?,
+  repair_decision: Decision?,
   notes: Notes = "",
 }
 
@@ -80,6 +81,12 @@ fn check_time(visited_at: Moment, called_at: Moment, now: Moment) {
 
   if visited_at < called_at { fail input.invalid("visited_at", "can't be before the call") }
   if visited_at > now { fail input.invalid("visited_at", "can't be in the future") }
+}
+
+fn check_decision(decision: Decision?, advised_repair: Repair?) {
+  if decision is not none and advised_repair is none {
+    fail input.invalid("repair_decision", "needs an advised repair")
+  }
 }
 
 // The visit is the assigned crew's, even if the office enters it.
@@ -92,16 +99,20 @@ fn record_visit(user: User, edit tx: Tx, id: Int, new: NewVisit) -> Created<Judg
   visited_at = new.visited_at else now
   input.check_year("visited_at", visited_at)
   check_time(visited_at, call.received_at, now)
+  check_decision(new.repair_decision, new.advised_repair)
+  if not access.may_record_decision(user, new.repair_decision) {
+    fail input.invalid("repair_decision", "only the office can record that a customer declined")
+  }
 
   // A unique key refuses a second visit to the drain at the same moment, with a 409.
   guarantee_days = settings.Given<Terms>.get().guarantee_days
   record = row.required(tx.execute_one<VisitRecord>("""
     insert into {access.visits_to_record(user)} (
       call_id, drain_id, crew_id, called_at, visited_at, guarantee_days,
-      cause, method, advised_repair, notes)
+      cause, method, advised_repair, repair_decision, notes)
     values (
       {id}, {call.drain_id}, {crew_id}, {call.received_at}, {visited_at}, {guarantee_days},
-      {new.cause}, {new.method}, {new.advised_repair}, {new.notes})
+      {new.cause}, {new.method}, {new.advised_repair}, {new.repair_decision}, {new.notes})
     returning *
     """))
   Created(episodes.with_verdict(edit tx, record))
@@ -118,7 +129,7 @@ data Details is Json, Row {
 
 data Editable is Row { id: Int, called_at: Moment, details: Details }
 
-// This is also how the office records the customer's decision.
+// This is also how the office records a decision that the customer made or changed later.
 fn correct_visit(
   office: Office,
   edit tx: Tx,
@@ -130,9 +141,7 @@ fn correct_visit(
   details = patch.applied_to(before.details)
   input.check_year("visited_at", details.visited_at, stored: before.details.visited_at)
   check_time(details.visited_at, before.called_at, clock.now(edit tx))
-  if details.repair_decision is not none and details.advised_repair is none {
-    fail input.invalid("repair_decision", "needs an advised repair")
-  }
+  check_decision(details.repair_decision, details.advised_repair)
 
   // Only the office knows whether it's mending a typo, or the customer has yet to hear this advice.
   is_decision_kept =

@@ -1,6 +1,6 @@
 import keys
 import tasks
-import server/scenarios { Reply }
+import server/scenarios { Reply, TestClient }
 import ./scenes { new_call, new_crew, new_crew_member, new_drain, outcome, owner, with_server }
 
 with scenarios, Keys, keys.KeyChecks = scenes.test_keys()
@@ -107,6 +107,111 @@ test "only the office says that a customer declined, and only if a repair was ad
     expect moles.patch("/visits/1", declined).status() == 403
     expect dispatcher.patch("/visits/1", declined).text_at("repair_decision") == "declined"
     expect dispatcher.patch("/visits/1", `{"advised_repair":null}`).status() == 400
+  })
+}
+
+// Logs a call to drain 1 for crew 1, and sends its visit at that same time. The advice and the
+// decision are JSON.
+fn send_visit(by: TestClient, date: Str, advice: Str = "null", decision: Str = "null") -> Reply {
+  time = "{date}T02:00:00Z"
+  by.post(
+    "/calls/{new_call(1, 1, time)}/visit",
+    """
+      \{"visited_at":"{time}","cause":"roots","method":"jetting",
+        "advised_repair":{advice},"repair_decision":{decision}}
+      """,
+  )
+}
+
+fn with_drain(scene: fn()) {
+  with_server(() => {
+    _ = (new_crew("Moles"), new_drain("12 Mill Lane"))
+    scene()
+  })
+}
+
+fn advice_list(query: Str = "") -> List<(Int, Text)> {
+  page = owner().get("/advice?{query}")
+  List.filled_by(page.int_at("items.size"), at => {
+    (page.int_at("items.{at}.visit_id"), page.text_at("items.{at}.status"))
+  })
+}
+
+test "a crew records with its visit that the customer accepted" {
+  with_drain(() => {
+    sent = send_visit(new_crew_member(1), "2026-06-01", `"relining"`, `"accepted"`)
+    expect sent.status() == 201 and sent.text_at("repair_decision") == "accepted"
+    expect sent.text_at("verdict.outcome") == "lasted"
+    expect sent.json_at("verdict.excused_by") == "null"
+    expect advice_list("status=accepted") == [(sent.int_at("id"), "accepted")]
+    expect advice_list("status=awaiting") == []
+  })
+}
+
+test "a late entry that's sent as declined excuses its callback, until that's cleared" {
+  with_drain(() => {
+    dispatcher = scenes.new_dispatcher()
+    repeat = send_visit(dispatcher, "2026-06-10").int_at("id")
+    expect outcome(repeat) == "lasted"
+
+    sent = send_visit(dispatcher, "2026-06-01", `"relining"`, `"declined"`)
+    fix = sent.int_at("id")
+    expect sent.status() == 201 and sent.text_at("verdict.outcome") == "excused"
+    expect sent.int_at("verdict.excused_by") == fix
+    expect sent.int_at("verdict.called_back_by") == repeat
+    expect outcome(repeat) == "excused"
+    expect owner().get("/visits/{repeat}").int_at("verdict.excused_by") == fix
+
+    rates = owner().get("/reports/rates")
+    expect rates.int_at("overall.visits") == 2 and rates.int_at("overall.excused") == 2
+    expect rates.json_at("overall.lasting_rate") == "null"
+    chronic = owner().get("/reports/chronic-drains?from=2026-01-01T00:00:00Z&min_visits=1")
+    expect chronic.int_at("drains.0.visits") == 2 and chronic.int_at("drains.0.callbacks") == 1
+    expect chronic.int_at("drains.0.declined_repairs") == 1
+
+    expect dispatcher.patch("/visits/{fix}", `{"advised_repair":"excavation"}`).status() == 400
+    expect dispatcher.patch("/visits/{fix}", `{"repair_decision":null}`).status() == 200
+    expect outcome(fix) == "called_back" and outcome(repeat) == "lasted"
+    expect advice_list() == [(fix, "awaiting")]
+  })
+}
+
+test "a visit that's sent as accepted ends an earlier refusal, and supersedes its advice" {
+  with_drain(() => {
+    declined = send_visit(owner(), "2026-06-01", `"relining"`, `"declined"`).int_at("id")
+    accepted = send_visit(owner(), "2026-06-10", `"relining"`, `"accepted"`).int_at("id")
+    last = send_visit(owner(), "2026-06-20").int_at("id")
+    expect [declined, accepted, last].map(id => outcome(id)) == ["excused", "called_back", "lasted"]
+    expect advice_list() == [(accepted, "accepted"), (declined, "superseded")]
+  })
+}
+
+test "a visit whose decision can't be taken isn't recorded, and its call stays open" {
+  with_drain(() => {
+    (moles, dispatcher) = (new_crew_member(1), scenes.new_dispatcher())
+    _ = new_call(1, 1, "2026-06-01T02:00:00Z")
+    work = `"visited_at":"2026-06-01T02:00:00Z","cause":"roots","method":"jetting"`
+    for (by, fields) in [
+      (dispatcher, `"repair_decision":"accepted"`),
+      (dispatcher, `"advised_repair":null,"repair_decision":"declined"`),
+      (dispatcher, `"advised_repair":"relining","repair_decision":"maybe"`),
+      (dispatcher, `"advised_repair":"relining","repair_decision":""`),
+      (dispatcher, `"advised_repair":"relining","repair_decision":"Declined"`),
+      (dispatcher, `"advised_repair":"relining","repair_decision":1`),
+      (dispatcher, `"advised_repair":"relining","repair_decision":false`),
+      (dispatcher, `"advised_repair":"relining","repair_decision":["declined"]`),
+      (dispatcher, `"advised_repair":"relining","repair_decision":{"declined":[]}`),
+      (moles, `"repair_decision":"accepted"`),
+      (moles, `"advised_repair":"relining","repair_decision":"declined"`),
+    ] {
+      refused = by.post("/calls/1/visit", "\{{work},{fields}}")
+      expect refused.status() == 400 and refused.text_at("field") == "repair_decision"
+      expect dispatcher.get("/calls?is_open=true").int_at("items.0.id") == 1
+      expect dispatcher.get("/visits").int_at("items.size") == 0
+    }
+
+    taken = dispatcher.post("/calls/1/visit", "\{{work},\"repair_decision\":null}")
+    expect taken.status() == 201 and taken.json_at("repair_decision") == "null"
   })
 }
 
