@@ -37,6 +37,7 @@ data Entry {
 // A u8 picks one of the visits or repairs that are there.
 type Action =
   | record(Entry)
+  | record_with_decision(Entry, Decision?)
   | move(u8, Step)
   | correct(u8, Cause, Method)
   | decide(u8, Decision?)
@@ -57,12 +58,21 @@ expect time_of(12) == "2027-03-01T02:00:00.000Z"
 data Advice { advised_repair: Kind?, repair_decision: Decision? }
 Advice is Json { writes_null = true }
 
+data NewVisit is Json {
+  visited_at: Text,
+  cause: Cause,
+  method: Method,
+  advised_repair: Kind?,
+  repair_decision: Decision??,
+}
+
 type Company { model: Model = Model { today: 12 }, guarantee: Int = 3 }
 
 // Does it to both the server and the model.
 fn Company.act(edit self, action: Action) {
   match action {
-    :record(entry) => @record(entry)
+    :record(entry) => @record(entry, none)
+    :record_with_decision(entry, decision) => @record(entry, some(decision))
     :move(pick, visited) => {
       body = json.object().put("visited_at", time_of(visited)).finish()
       @patch(pick, body, job => Job { ..job, visited })
@@ -102,7 +112,9 @@ fn Company.act(edit self, action: Action) {
   }
 }
 
-fn Company.record(edit self, entry: Entry) {
+// A decision that's none is left out, and `some(none)` is sent as null.
+fn Company.record(edit self, entry: Entry, sent: Decision??) {
+  decision = sent else none
   job = Job {
     id: 0,
     drain: entry.drain,
@@ -113,15 +125,19 @@ fn Company.record(edit self, entry: Entry) {
     cause: entry.cause.name,
     method: entry.method.name,
     advice: entry.advice?.name,
+    decision: decision?.name,
   }
 
   call_id = new_call(job.drain, job.crew, time_of(job.called))
-  body = json.object()
-    .put("visited_at", time_of(job.visited))
-    .put("cause", job.cause)
-    .put("method", job.method)
-    .put("advised_repair", job.advice)
-  reply = owner().post("/calls/{call_id}/visit", body.finish())
+  body = json.encode(NewVisit {
+    visited_at: time_of(job.visited),
+    cause: entry.cause,
+    method: entry.method,
+    advised_repair: entry.advice,
+    repair_decision: sent,
+  })
+
+  reply = owner().post("/calls/{call_id}/visit", body)
   expect reply.status() == (@model.refusal(job) else 201)
   if reply.status() == 201 { @model.jobs.push(Job { ..job, id: reply.int_at("id") }) }
 }
@@ -381,6 +397,18 @@ test "they still agree after a busy few months" (actions: Actions, asked: Questi
     :repair(3, :relining, 12, 1),  // In the future
     :remove_repair(3),
     :wait_a_step,
+    :record_with_decision(
+      Entry {
+        drain: 2,
+        crew: 3,
+        called: 6,
+        delay: 0,
+        cause: :grease,
+        method: :jetting,
+        advice: :descaling,
+      },
+      :declined,
+    ),
   ]
 
   play(opening + actions, [
@@ -414,6 +442,30 @@ test "they still agree as advice, decisions and repairs change in one long episo
   for (pick, advice, decision, kind, made) in changes {
     opening.push(:advise(pick, advice, decision))
     opening.push(:repair(1, kind, made, 0))
+  }
+
+  play(opening + actions, [Question {}, asked])
+}
+
+// The model doesn't know how a decision arrived, so this holds both ways to the same answers.
+test "they still agree when the visits in one long episode come with their decisions" (
+  answers: [(Kind?, Decision?); 6],
+  actions: Actions,
+  asked: Question,
+) {
+  set_time_limit(5m)
+  steps: List<Step> = [8, 2, 12, 0, 4, 10, 6]
+  var opening = List<Action>()
+  for at, called in steps {
+    (advice, decision): (Kind?, Decision?) = if at == 0 {
+      (:relining, :declined)
+    } else {
+      answers[at - 1]
+    }
+
+    crew = 1 + called % 3
+    entry = Entry { drain: 1, crew, called, delay: 0, cause: :roots, method: :rodding, advice }
+    opening.push(:record_with_decision(entry, decision))
   }
 
   play(opening + actions, [Question {}, asked])

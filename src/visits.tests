@@ -215,6 +215,29 @@ test "a visit whose decision can't be taken isn't recorded, and its call stays o
   })
 }
 
+test "when a crew and the office record one call at once, the decision goes with its own visit" {
+  with_drain(() => {
+    _ = new_call(1, 1, "2027-02-01T01:00:00Z")
+    senders = [
+      (new_crew_member(1), Advice { advised_repair: :descaling, repair_decision: :accepted }),
+      (owner(), Advice { advised_repair: :relining, repair_decision: :declined }),
+    ]
+    statuses = tasks.map_index(2, i => {
+      (by, advice) = senders[i]
+      body = json.object()
+        .put("cause", "roots")
+        .put("method", "jetting")
+        .put("advised_repair", advice.advised_repair?.name)
+        .put("repair_decision", advice.repair_decision?.name)
+      by.post("/calls/1/visit", body.finish()).status()
+    })
+
+    expect statuses.sorted() == [201, 409]
+    (_, winner) = senders[if statuses[0] == 201 { 0 } else { 1 }]
+    expect json.decode<List<Advice>>(owner().get("/visits").json_at("items")) == [winner]
+  })
+}
+
 test "new advice doesn't inherit the customer's answer to the old" {
   with_server(() => {
     (crew, drain) = (new_crew("Moles"), new_drain("12 Mill Lane"))
