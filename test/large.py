@@ -139,6 +139,22 @@ def check_long_refusal(relining):
     assert all(excused())
 
 
+def check_late_refusal():
+    # A visit that's entered before all of the worst drain's takes over their excuse.
+    [[first, earlier]] = sql("""
+        select id, to_json(visited_at - interval '24 hours') #>> '{}' from visit where drain_id = 1
+        order by visited_at limit 1""")
+    call("PATCH", f"/visits/{first}", {"repair_decision": None})
+    logged = call("POST", "/calls", {"drain_id": 1, "crew_id": 1, "received_at": earlier})
+    work = {"visited_at": earlier, "cause": "roots", "method": "jetting", "notes": "🚽" * 2000}
+    advice = {"advised_repair": "relining", "repair_decision": "declined"}
+    visit = call("POST", f"/calls/{logged['id']}/visit", work | advice)
+    assert advice.items() <= visit.items() and visit["verdict"]["called_back_by"] == int(first)
+    episode = call("GET", "/drains/1/episodes")["items"][0]["visits"]
+    assert len(episode) > WORST_DRAIN_VISITS and episode[0] == visit
+    assert all(each["verdict"]["excused_by"] == visit["id"] for each in episode)
+
+
 def check_cures():
     wanted = dict(sql("""
         select drain_id, count(*) filter (where visited_at > last) from visit
@@ -185,3 +201,4 @@ with running_server():
     check_cures()
     check_advice()
     check_long_refusal(relining)
+    check_late_refusal()
