@@ -164,10 +164,16 @@ Proved, for any drains and crews that a report is given:
   on a cause that it shared.
 - Both rankings are in the order that NOTES.md gives, ties included, and ranking loses no line.
 
-The proofs are about calls that return, and stop at the database and the handlers. They don't show
-that the SQL reads the right rows, that a handler passes on every history with the period and the time
-that it should, or that the JSON says what was worked out. Nothing can show that a crew's record is
-true: it chooses its own `visited_at`, which can move a callback (rule 6 in NOTES.md).
+Proved, for a decision:
+- Recording a visit fails if a crew sends it as `declined`, and the check of roles refuses no other
+  decision. Knowing that the caller is a crew, and that a refused visit isn't stored, is only tested.
+- The check for advice refuses a decision exactly when no repair is advised. That both routes make
+  that check is only tested.
+
+The proofs are about calls that return, and otherwise stop at the database and the handlers. They don't
+show that the SQL reads the right rows, that a handler passes on every history with the period and the
+time that it should, or that the JSON says what was worked out. Nothing can show that a crew's record
+is true: it chooses its own `visited_at`, which can move a callback (rule 6 in NOTES.md).
 
 Checked at run time: rows come in order of drain and time, and a visit's time is between its call and
 now. The database's constraints allow one visit for each call, none before its call, and one at a time
@@ -179,11 +185,11 @@ whole advice list, whose statuses are worked out in SQL.
 So are the rest of the SQL, the handlers and the JSON, grouping stored visits by drain and matching
 them to their verdicts, that an episode is listed in one piece, the chronic list's threshold, default
 period and pages, which names count as the same, who may see and change what, refusing unknown
-parameters and times before 2000, keeping a decision with its repair, and that a refused request
-changes nothing. The tests:
+parameters and times before 2000, keeping a decision with its repair, that a decision counts the same
+with its visit as by a correction, and that a refused request changes nothing. The tests:
 - compare verdicts, episodes, advice and all three reports with a plain model, as visits are entered
-  late, moved, corrected and removed, customers decide, repairs are recorded and removed, the
-  guarantee changes and time passes
+  late, moved, corrected and removed, customers decide at the visit or afterwards, repairs are
+  recorded and removed, the guarantee changes and time passes
 - try every route as each role, and check that no reply to a crew depends on what another crew found,
   except by way of its own excuse
 - try each report and paged list with the others' parameters, each kind of correction to advice and

@@ -66,6 +66,8 @@ pub check User { account_id: Int, office: Office? }  // Anyone who's signed in
 pub check Office {}                                  // A dispatcher or an owner
 pub check Owner {}
 
+pub spec fn User.is_crew(self) -> Bool { @office is none }
+
 pub User is verbs.Caller<Identity> {
   checks = ["token"]
 
@@ -211,6 +213,8 @@ pub fn visits_to_record(user: User) -> sql.Writable<Visits, sql.Everyone> {
 
 // Only the office may say that a customer declined, or a crew could excuse its own callbacks.
 pub fn may_record_decision(user: User, decision: Decision?) -> Bool {
+  claim result == not (user.is_crew() and decision == :declined)
+
   user.office is not none or decision != :declined
 }
 

@@ -84,6 +84,8 @@ fn check_time(visited_at: Moment, called_at: Moment, now: Moment) {
 }
 
 fn check_decision(decision: Decision?, advised_repair: Repair?) {
+  claim succeeds == (decision is none or advised_repair is not none)
+
   if decision is not none and advised_repair is none {
     fail input.invalid("repair_decision", "needs an advised repair")
   }
@@ -91,6 +93,9 @@ fn check_decision(decision: Decision?, advised_repair: Repair?) {
 
 // The visit is the assigned crew's, even if the office enters it.
 fn record_visit(user: User, edit tx: Tx, id: Int, new: NewVisit) -> Created<JudgedVisit> {
+  // A crew can't excuse itself.
+  claim if user.is_crew() and new.repair_decision == :declined { fails }
+
   call = error.found(tx.find<Call>(access.calls_seen_by(user), id))
   crew_id = call.crew_id else fail error.conflict("That call has no crew yet.", code: "unassigned")
   if call.visit_id is not none { fail calls.already_visited() }
