@@ -141,52 +141,56 @@ Proved, for any history of a drain:
   Grouping visits into episodes lists each once, under the episode that its verdict names.
 - A visit's `excused_by` is exactly what the rule above gives. Nobody is excused unless a repair was
   declined on that visit, or on an earlier one in its episode whose advice hadn't yet been carried out.
-- Once its guarantee is over, a visit is `excused` exactly when it has an `excused_by`, and
-  `called_back` exactly when it has a callback and no excuse.
+- A visit is `in_guarantee` until its guarantee is over. After that, it's `excused` exactly when it
+  has an `excused_by`, and `called_back` exactly when it has a callback and no excuse.
 - Repairs change no charge, episode or guarantee, and only change an outcome by way of an excuse.
 - A chronic drain's visits, callbacks, declined repairs, main cause and last visit are the period's.
   Its last repair, and its visits since, are as described above.
 
 Proved, for any drains and crews that a report is given:
-- Splitting rows into histories loses no visit, repeats none, and never cuts a drain in two.
-  Passing on the last drain, once the rows have ended, is only tested.
+- As a report groups visits by drain, it loses none, repeats none, and never cuts a history in two.
+  Passing on the last drain is only tested.
 - The rates report counts each visit that matches its period and filters once overall, and once under
   its crew, its cause and its method. It counts no others, and has one line for each group with any.
-  That it's given every crew's name, without which a crew has no line, is only tested.
-  A lasting-fix rate is the share of `lasted` among `lasted` and `called_back`, to the nearest 0.0001.
+- A lasting-fix rate is the share of `lasted` among `lasted` and `called_back`, to the nearest 0.0001.
 - The crews report counts the company and the crews from the same visits, judged at the same moment.
   Each crew has one line, whose figures and weights come from those counts by the formulas above.
-- A crew that did no worse than the company on any cause never has more callbacks than expected, or
-  a ratio over 1. Its counts for a cause on which no other crew has a rated visit leave its ratio just
-  as it would be without them.
-- A ratio is weighted actual over weighted expected, to the nearest 0.01, and is never rounded past 1.
-  Up to a trillion callbacks, it's only null when the divisor is 0, and then the crew had no callback
-  on a cause that it shared.
-- Both rankings are in the order that NOTES.md gives, ties included, and ranking loses no line.
+- A crew that did at least as well as the company on every cause never has more callbacks than
+  expected, or a ratio over 1.
+- A cause on which no other crew has a rated visit has no effect on a crew's ratio.
+- A ratio is rounded to the nearest 0.01, and rounding never takes it to the other side of 1. A crew
+  with a callback on a cause that it shared always has a ratio (up to a trillion callbacks).
+- Crews and chronic drains are ranked in the order that NOTES.md gives, ties included, and ranking
+  loses no line. The better of two crews can still rank lower: see the ratio's limits above.
 
-Proved, for a decision:
-- Recording a visit fails if a crew sends it as `declined`, and the check of roles refuses no other
-  decision. Knowing that the caller is a crew, and that a refused visit isn't stored, is only tested.
-- The check for advice refuses a decision exactly when no repair is advised. That both routes make
-  that check is only tested.
+Proved, for a customer's decision:
+- A visit that a crew sends as `declined` is refused. The check of roles refuses no other decision.
+- The check for advice refuses a decision exactly when no repair is advised.
 
-The proofs are about calls that return, and otherwise stop at the database and the handlers. They don't
-show that the SQL reads the right rows, that a handler passes on every history with the period and the
-time that it should, or that the JSON says what was worked out. Nothing can show that a crew's record
-is true: it chooses its own `visited_at`, which can move a callback (rule 6 in NOTES.md).
+The proofs cover the calculations, and not the way in or out. They don't show that a request gets an
+answer, that the right records are read and passed on, or that the JSON says what was worked out.
+Nothing can show that a crew's record is true: it chooses its own `visited_at`, which can move a
+callback (rule 6 in NOTES.md).
 
-Checked at run time: rows come in order of drain and time, and a visit's time is between its call and
-now. The database's constraints allow one visit for each call, none before its call, and one at a time
-on a drain.
+Checked at run time: visits are read in order of drain and time, and a visit's time is between its call
+and now. The database's constraints allow one visit for each call, none before its call, one at a time
+on a drain, and no decision without advice.
 
-Only tested: recording and removing repairs, that a history gets all of its drain's repairs, and the
-whole advice list, whose statuses are worked out in SQL.
+Only tested:
+- **Access:** who may see and change what, including telling a crew from the office, and that a crew
+  can't add `declined` by a correction.
+- **Storing:** recording, correcting and removing records, that a visit keeps its guarantee's length,
+  and that a refused request changes nothing.
+- **Decisions:** that both routes make the check for advice, that an allowed decision is stored and
+  stays with its repair, and that it counts the same with its visit as by a correction.
+- **Verdicts:** that they come from all of a drain's visits and repairs, that each is shown with the
+  right visit, and that an episode is listed in one piece.
+- **Reports:** that each is given every drain and crew, and the right period and time. Also the chronic
+  list's threshold, default period and pages.
+- **Advice:** the whole list, and its statuses.
+- **Input:** which names count as the same, and refusing unknown parameters and times before 2000.
 
-So are the rest of the SQL, the handlers and the JSON, grouping stored visits by drain and matching
-them to their verdicts, that an episode is listed in one piece, the chronic list's threshold, default
-period and pages, which names count as the same, who may see and change what, refusing unknown
-parameters and times before 2000, keeping a decision with its repair, that a decision counts the same
-with its visit as by a correction, and that a refused request changes nothing. The tests:
+The tests:
 - compare verdicts, episodes, advice and all three reports with a plain model, as visits are entered
   late, moved, corrected and removed, customers decide at the visit or afterwards, repairs are
   recorded and removed, the guarantee changes and time passes
