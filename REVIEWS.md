@@ -54,3 +54,57 @@ worst is first. Dates are in 2026, and each case is on one drain unless it says 
     both get 200, and `other` is declined. Sending `advised_repair` with each decision would keep the two together.
 11. **Any `other` repair closes any `other` advice.** A new drain cover, recorded months later, marked
     unrelated advice as `done`.
+
+## 2027-01-07, at a85b271
+**One small bug, which only affects a database from an older build.** I looked where the review above
+didn't, and tried these on the running service:
+- Upgrading a database that the build at 99cacc8 had filled, with two copies starting at once and the
+  old one still running. Visits, decisions, tokens and an `Idempotency-Key` all carried over. Also
+  going back to that build, a dump and restore, and a database with another time zone and date style.
+- Corrections with misspelled, repeated, escaped and null fields, and periods in the years 0 and 9999.
+- One key sent 12 times at once, by another account, and after its visit was removed.
+- Paging through calls, visits and advice as visits were added and removed. None was skipped or repeated.
+- 600,000 visits and 200,000 repairs, loaded under a running server, with 1,000 visits on each of 100
+  drains. A list took about a second at most. 24 lists at once beside all three reports took up to 8
+  seconds, on one core or four, and none failed. 40 abandoned reports didn't hold up the next.
+
+### Bug: searching for an address misses a duplicate that the upgrade kept
+**Input.** On the build at 99cacc8, add the property `"9\u00a0Elm Road"` (pasted, with a no-break
+space), and then `"9 Elm Road"`. Give each a drain, and record a visit to the first on 2026-06-01.
+Start today's build on that database, and ask for `GET /properties?address=9%C2%A0Elm%20Road`, which
+is property 1's exact address.
+
+**Right answer.** A list that has property 1. README.md says that `?address=` takes any part of an
+address, and NOTES.md says that such duplicates are kept. The older build found it by this same request.
+
+**What it did.** It listed only property 2. So did `9%20Elm%20Road` and `9%20Elm`, though `Elm%20Road`
+listed both. The dispatcher sees only the twin with no history, and no sign of the other. I logged a
+return on 06-10 against the one that was found, and both visits were `lasted`.
+
+### For the owner to decide
+These add to the list above. I saw each of them happen, and the worst is first.
+
+12. **Two calls about one blockage make a callback.** Two people ring at 01:00 and 01:05, and a crew is
+    sent for each. They arrive at 02:00 and 02:10. The first is `called_back`, though both calls came
+    before anyone had touched the drain, and the second gets the credit.
+13. **A crew with no callbacks can rank last, and one visit can rank first.** Crew 1 has 20 grease fixes,
+    which all lasted. Crews 2 and 3 each have one that lasted, and five roots fixes that all failed. They
+    get a ratio of 1.00, and crew 1 is below them with none. In another period, a crew with 1 of 1
+    lasting ranked above one with 49 of 50.
+14. **A dispatcher can erase a callback.** Removing the return visit and then its call turns the first
+    visit into `lasted`. No list or report shows the owner that they existed, so the check of open
+    calls in NOTES.md wouldn't find it.
+15. **Different work doesn't end an excuse, or close the advice.** Relining is declined on 03-01, and
+    the pipe is dug up instead (`excavation`) on 03-05. Another crew's failed fix of 03-10 is still
+    `excused`. On another drain, unanswered advice to reline stayed `awaiting` after an excavation.
+16. **A crew is charged for a blockage that came after the repair.** It advises `root_removal` on 06-01,
+    which is done on 06-05. A `foreign_object` on 06-20 makes it `called_back`.
+17. **An `Idempotency-Key` only lasts a day,** and README.md gives no limit. I aged a stored key by a day
+    in the database, and sent its call again. It was logged twice. A phone that retries after a weekend
+    offline would do the same.
+18. **Revoking an owner leaves the accounts that they made.** A second owner added a third and issued
+    its token, which still read the reports after the second's was revoked. `GET /accounts` doesn't say
+    who made an account, or which have a token.
+19. **Going back to an older build lets duplicates in again.** The build at 99cacc8 still starts on an
+    upgraded database. There I added `"4\u00a0Oak Way"`. Back on today's build, a search for `4 Oak`
+    found nothing, and `4 Oak Way` was accepted as a new property.
