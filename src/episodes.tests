@@ -1,6 +1,7 @@
+import json
 import keys
 import tasks
-import server/scenarios { day, kill, start, wait }
+import server/scenarios { Reply, day, kill, start, wait }
 import ./scenes {
   new_crew, new_crew_member, new_drain, new_repair, new_visit, outcome, owner, with_server,
 }
@@ -98,8 +99,9 @@ fn add_refusal() {
 }
 
 // Returns each visit's outcome, with its `excused_by` unless that's null.
-fn judged() -> Text {
-  [1, 2, 3, 4, 5]
+fn judged(visits: Size = 5) -> Text {
+  List
+    .filled_by(visits, at => at + 1)
     .map(id => {
       excuse = owner().get("/visits/{id}").json_at("verdict.excused_by")
       if excuse == "null" { outcome(id) } else { "{outcome(id)} {excuse}" }
@@ -184,5 +186,97 @@ test "a refusal, a repair and callbacks that are entered at once are judged by t
     })
 
     expect outcome(ids[2]) == "excused" and outcome(ids[0]) == "lasted"
+  })
+}
+
+// ## A refusal that comes later
+
+// Records a call and its visit for roots, both at 02:00 on that day of 2026.
+fn add_visit(crew: Int, on: Str, advice: Str = `{}`) {
+  id = add_visit_at(1, crew, "{on}T02:00", "{on}T02:00").int_at("id")
+  expect owner().patch("/visits/{id}", advice).status() == 200
+}
+
+fn add_visit_at(drain: Int, crew: Int, called: Str, visited: Str) -> Reply {
+  call = scenes.new_call(drain, crew, "2026-{called}:00Z")
+  body = json.object().put("visited_at", "2026-{visited}:00Z").put("cause", "roots")
+  owner().post("/calls/{call}/visit", body.put("method", "rodding").finish())
+}
+
+fn with_two_crews(scene: fn()) {
+  with_server(() => {
+    _ = (new_crew("Moles"), new_crew("Owls"), new_drain("12 Mill Lane"))
+    scene()
+  })
+}
+
+const advised: Str = `{"advised_repair":"relining"}`
+const declined: Str = `{"advised_repair":"relining","repair_decision":"declined"}`
+
+test "a refusal that's recorded on the callback excuses the crew that first gave the advice" {
+  with_two_crews(() => {
+    add_visit(1, "06-01", advised)
+    add_visit(2, "06-10", advised)
+    expect judged(2) == "called_back, lasted"
+
+    _ = owner().patch("/visits/2", `{"repair_decision":"declined"}`)
+    expect judged(2) == "excused 2, excused 2"
+    first = owner().get("/visits/1")
+    expect first.int_at("verdict.called_back_by") == 2
+      and first.json_at("repair_decision") == "null"
+    expect owner().get("/advice?crew_id=1").text_at("items.0.status") == "superseded"
+    expect owner().get("/reports/rates").json_at("overall")
+      == `{"visits":2,"in_guarantee":0,"excused":2,"lasted":0,"called_back":0,"lasting_rate":null}`
+    expect chronic_line("&min_visits=1") == "2 1 1 null null"
+
+    _ = owner().patch("/visits/2", `{"repair_decision":null}`)
+    expect judged(2) == "called_back, lasted"
+  })
+}
+
+// Visit 1's advice has no answer until visit 3, and visit 2 advises nothing.
+fn add_late_refusal(refused_on: Str = "06-20") {
+  add_visit(1, "06-01", advised)
+  add_visit(2, "06-10")
+  add_visit(1, refused_on, declined)
+}
+
+const only_the_last: Str = "called_back, called_back, excused 3"
+
+test "advice is excused by the next decision on its repair, and passes that excuse on" {
+  (id, correction, expected) = each(
+    (2, `{}`, "excused 3, excused 3, excused 3"),
+    (2, `{"advised_repair":"relining","repair_decision":"accepted"}`, only_the_last),
+    (3, `{"advised_repair":"excavation","repair_decision":"declined"}`, only_the_last),
+    (2, `{"cause":"wipes"}`, "excused 3, called_back, excused 3"),
+  )
+
+  with_two_crews(() => {
+    add_late_refusal()
+    expect owner().patch("/visits/{id}", correction).status() == 200
+    expect judged(3) == expected
+  })
+}
+
+test "a refusal doesn't reach back to advice that had been carried out" {
+  with_two_crews(() => {
+    add_late_refusal()
+    _ = new_repair(1, "2026-06-20")
+    expect judged(3) == only_the_last
+  })
+}
+
+test "a refusal doesn't reach back into an earlier episode" {
+  with_two_crews(() => {
+    add_late_refusal("08-01")
+    expect judged(3) == "called_back, lasted, excused 3"
+  })
+}
+
+test "a refusal that already stands is named in place of a later one" {
+  with_two_crews(() => {
+    add_late_refusal()
+    add_visit(2, "05-25", declined)
+    expect judged(4) == "excused 4, excused 4, excused 3, excused 4"
   })
 }
