@@ -147,12 +147,16 @@ spec fn is_in_guarantee(visit: Visit, moment: Moment) -> Bool {
   visit.visited_at <= moment and moment < visit.visited_at + 24h * visit.guarantee_days
 }
 
+spec fn joins_episode(next: Visit, fix: Visit) -> Bool {
+  is_in_guarantee(fix, next.called_at) or is_in_guarantee(fix, next.visited_at)
+}
+
 pub spec fn is_callback_of(visits: [Visit], repeat: Visit, fix: Visit) -> Bool {
   is_earlier_on_drain(fix, repeat)
     and not (any other in visits {
       is_earlier_on_drain(fix, other) and is_earlier_on_drain(other, repeat)
     })
-    and (is_in_guarantee(fix, repeat.called_at) or is_in_guarantee(fix, repeat.visited_at))
+    and joins_episode(repeat, fix)
 }
 
 // However busy a drain is, one visit never has two callbacks held against it.
@@ -162,6 +166,11 @@ pub proof fn nobody_is_charged_twice(history: History, first: Size, second: Size
 }
 
 // ## The rules for excuses
+
+pub spec fn is_one_episode(visits: [Visit], first: Int, last: Int) -> Bool {
+  0 <= first <= last < visits.size
+    and every at in first..last { joins_episode(visits[at + 1], visits[at]) }
+}
 
 spec fn is_carried_out_by(time: Moment, advice: Visit, repairs: [RepairDone]) -> Bool {
   any done in repairs {
@@ -179,8 +188,11 @@ spec fn excuse_of(visits: [Visit], repairs: [RepairDone], at: Int) -> Int? {
   if visit.repair_decision == :declined { return at }
   fix = try visits.get(at - 1)
   excuse = try excuse_of(visits, repairs, at - 1)
-  is_callback = is_in_guarantee(fix, visit.called_at) or is_in_guarantee(fix, visit.visited_at)
-  if is_callback and takes_excuse(visit, fix, visits[excuse], repairs) { excuse } else { none }
+  if joins_episode(visit, fix) and takes_excuse(visit, fix, visits[excuse], repairs) {
+    excuse
+  } else {
+    none
+  }
 }
 
 spec fn takes_excuse(repeat: Visit, fix: Visit, declined: Visit, repairs: [RepairDone]) -> Bool {

@@ -1,6 +1,6 @@
 // How each visit turned out, and which episode it's part of.
 import json { Json }
-import ./history { History, Visit, is_callback_of }
+import ./history { History, Visit, is_callback_of, is_one_episode }
 
 // Only `lasted` and `called_back` count toward a rate.
 pub type Outcome = in_guarantee | excused | lasted | called_back
@@ -35,10 +35,33 @@ pub fn outcome(drain: History, at: Size, now: Moment) -> Outcome {
       and any other in drain.visits { other.visited_at > this.visited_at }
   }
 
+  // Nor when the customer's next answer to the advice is a refusal, whichever visit it's on.
+  claim every answer in at..drain.visits.size {
+    if is_next_answer(drain, at, answer) and drain.visits[answer].repair_decision == :declined {
+      result != :called_back
+    }
+  }
+
   visit = drain.visits[at]
   if now < visit.guarantee_ends_at() { return :in_guarantee }
   if drain.excused_by(at) is not none { return :excused }
   if drain.callback(at) is none { :lasted } else { :called_back }
+}
+
+// It's the first decision on the repair that was advised, in that episode and before it was made.
+spec fn is_next_answer(drain: History, advice: Size, answer: Size) -> Bool {
+  (asked, answered) = (drain.visits[advice], drain.visits[answer])
+  asked.advised_repair is not none
+    and answered.advised_repair == asked.advised_repair
+    and (every between in advice..answer {
+      drain.visits[between].advised_repair != asked.advised_repair
+        or drain.visits[between].repair_decision is none
+    })
+    and is_one_episode(drain.visits, advice, answer)
+    and not any done in drain.repairs {
+      done.repair == asked.advised_repair
+        and asked.visited_at <= done.repaired_at <= answered.visited_at
+    }
 }
 
 // Returns a verdict for each of the drain's visits, in the same order.
