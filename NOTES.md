@@ -11,7 +11,8 @@
 ## Rules that must always hold
 1. A callback is charged to exactly one visit: the latest earlier one on that drain, whatever order
    the visits were entered in.
-2. A crew isn't blamed when the customer declined the repair that it advised.
+2. A crew isn't blamed when the customer's next answer to its advice, in that episode and before the
+   repair is made, is a refusal. That answer may be recorded on its own visit or a later one.
 3. A visit whose guarantee is still running stays out of the rates, even if it has already failed.
 4. Every visit is in exactly one episode, and is counted once in a report.
 5. A crew isn't marked down for being sent to harder blockages. How its fixes turned out on a cause
@@ -24,19 +25,20 @@
 9. A refused request changes nothing.
 10. A repair is never a callback. Recording or removing one changes no charge, episode, guarantee or
     number of visits.
-11. Nobody is excused unless a customer declined a repair on that visit, or on an earlier one in its
-    episode whose advice hadn't yet been carried out.
+11. Nobody is excused without a refusal in their own episode. It's on that visit, or on an earlier one
+    whose advice hadn't yet been carried out, or on a later one that answers, as in rule 2, the advice
+    of that visit or of one that passed its excuse on.
 12. Verdicts, advice and reports follow the records as they stand, in whatever order they were
     entered, corrected or removed. A decision counts the same whether it came with its visit or by a
     correction.
 
 Rule 6 stops at what a crew reports, which is taken on trust. Its choice of `visited_at` can change its
 own verdicts and another crew's, and its choice of cause changes its expected callbacks and weights.
-Its cause, its advice and an `accepted` also decide whether an earlier refusal excuses it, and the crews
-that follow. Its `accepted` keeps the advice off the `awaiting` list, and supersedes earlier advice of
-that repair, even if it was declined. A callback that it never records isn't counted. The office's
-checks are `GET /calls?is_open=true` and each visit's `called_at` beside its `visited_at`, and it can
-record or correct the visit itself.
+Its cause, its advice and an `accepted` also decide whether a refusal excuses it, and the crews that
+follow. Its `accepted` keeps the advice off the `awaiting` list, and supersedes earlier advice of that
+repair, even if it was declined. It also stops a later refusal from excusing that earlier advice.
+A callback that it never records isn't counted. The office's checks are `GET /calls?is_open=true` and
+each visit's `called_at` beside its `visited_at`, and it can record or correct the visit itself.
 
 ## Other rules
 - The guarantee is 30 days of 24 hours, or the setting GUARANTEE_DAYS. Each visit keeps the length
@@ -52,7 +54,9 @@ record or correct the visit itself.
   callback that the refusal passes to, whichever crew made it.
 - A visit that's both in guarantee and excused shows as `in_guarantee` until the guarantee ends, but
   has its `excused_by` from the start.
-- Once a callback doesn't take an excuse, that refusal excuses no later visit, even for the first cause.
+- Once a callback doesn't take an excuse, it's passed no further, even for the first cause.
+- A later refusal excuses advice whatever the two visits' causes and crews. The excused visit's own
+  decision stays null, and its advice keeps its status.
 - A repair ends an excuse by the callback's `visited_at`, even if the call came before the repair.
 - Advice that was accepted, or has no answer yet, excuses nothing by itself.
 - A repair carries out advice whatever the customer's decision was, and leaves that decision as it is.

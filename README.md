@@ -24,6 +24,11 @@ a declined repair names itself, even once that repair is made. A callback, by an
 - The callback advises nothing, or advises the declined repair again and has no decision.
 - No repair at or before the callback's `visited_at` carries out the declined advice.
 
+A visit that takes no such excuse, and advised a repair that has no decision, names a *later* visit if
+both of these hold. It passes that excuse on in the same way.
+- The next decision on that kind of repair in its episode, by `visited_at`, is that visit's refusal.
+- No repair at or before the refusing visit's `visited_at` carries out its advice.
+
 **The excuse rests on the recorded cause, and on repairs that we're told of.** A crew that records the
 same cause is excused, whatever it really found. If a customer has the work done elsewhere, callbacks
 go on being excused until the office records that repair.
@@ -139,8 +144,11 @@ Proved, for any history of a drain:
   the visit or its call. No visit is charged with two callbacks.
 - A callback is in the episode of the visit that it's charged to, and any other visit begins one.
   Grouping visits into episodes lists each once, under the episode that its verdict names.
-- A visit's `excused_by` is exactly what the rule above gives. Nobody is excused unless a repair was
-  declined on that visit, or on an earlier one in its episode whose advice hadn't yet been carried out.
+- A visit's `excused_by` is exactly what the rules above give. It always names a visit in the same
+  episode whose repair was declined. An earlier one's advice hadn't yet been carried out, and a later
+  one answers advice that was given at or before the excused visit.
+- A visit is never `called_back` when the customer's next answer to its advice, in that episode and
+  before the repair is made, is a refusal.
 - A visit is `in_guarantee` until its guarantee is over. After that, it's `excused` exactly when it
   has an `excused_by`, and `called_back` exactly when it has a callback and no excuse.
 - Repairs change no charge, episode or guarantee, and only change an outcome by way of an excuse.

@@ -27,6 +27,10 @@ pub fn Visit.guarantee_ends_at(self) -> Moment { @visited_at + 24h * @guarantee_
 
 fn Visit.guarantees(self, moment: Moment) -> Bool { @visited_at <= moment < @guarantee_ends_at() }
 
+pub fn Visit.follows(self, earlier: Visit) -> Bool {
+  earlier.drain_id == @drain_id and earlier.visited_at < @visited_at
+}
+
 // The call's time counts too, so that a slow response can't hide a failed fix.
 fn Visit.is_repeated_by(self, next: Visit) -> Bool {
   @guarantees(next.called_at) or @guarantees(next.visited_at)
@@ -35,65 +39,113 @@ fn Visit.is_repeated_by(self, next: Visit) -> Bool {
 pub data RepairDone { repair: Repair, repaired_at: Moment }
 
 pub type History {
-  pub readonly visits: List<Visit> = [],
-  pub readonly repairs: List<RepairDone> = [],
-  excuses: List<Size?> = [],
+  pub readonly visits: List<Visit>,
+  pub readonly repairs: List<RepairDone>,
+  excuses: List<Size?>,
 }
-  // The visits are all to one drain, oldest first, and no two were at the same moment.
-  claim every later in 0..@visits.size {
-    every earlier in 0..later { is_earlier_on_drain(@visits[earlier], @visits[later]) }
-  }
+  claim is_in_order(@visits)
+  claim is_oldest_first(@repairs)
 
-  // The repairs are oldest first too, but may tie.
-  claim every later in 0..@repairs.size {
-    every earlier in 0..later { @repairs[earlier].repaired_at <= @repairs[later].repaired_at }
-  }
-
-  // Each visit's excuse is worked out as it's added, so a long episode is only walked once.
+  // Excuses are worked out for all the visits together, so a long episode stays cheap to judge.
   claim @excuses.size == @visits.size
   claim every at in 0..@visits.size { @excuses[at] == excuse_of(@visits, @repairs, at) }
 
-pub fn History.new() -> History { History {} }
-
 // The visits have to be to one drain, oldest first. Its repairs can be in any order.
-pub fn History.of(visits: [Visit], repairs: [RepairDone] = []) -> History {
-  claim result.visits == visits and is_permutation(result.repairs, repairs)
+pub fn History.of(take visits: List<Visit>, repairs: [RepairDone] = []) -> History {
+  require every at in 1..visits.size { visits[at].follows(visits[at - 1]) }
+  claim result.visits == old visits and is_permutation(result.repairs, repairs)
 
-  var history = History { repairs: repairs.sorted_by(done => done.repaired_at) }
-  for visit in visits { history.add(visit) }
-  history
+  sorted = repairs.sorted_by(done => done.repaired_at)
+  excuses = find_excuses(visits, sorted)
+  History { visits, repairs: sorted, excuses }
 }
 
-pub fn History.add(edit self, visit: Visit) {
-  require @visits.last() is not some(last)
-    or (last.drain_id == visit.drain_id and last.visited_at < visit.visited_at)
-  claim @visits == old @visits + [visit] and @repairs == old @repairs
+fn find_excuses(visits: [Visit], repairs: [RepairDone]) -> List<Size?> {
+  proved require is_in_order(visits) and is_oldest_first(repairs)
+  claim result.size == visits.size
+  claim every at in 0..visits.size { result[at] == excuse_of(visits, repairs, at) }
 
-  @excuses.push(if visit.is_repair_declined() { @visits.size } else { @excuse_passed_to(visit) })
-  @visits.push(visit)
+  refusals = find_later_refusals(visits, repairs)
+  var excuses = List<Size?>()
+  for at, visit in visits {
+    invariant excuses.size == at
+    invariant every done in 0..at { excuses[done] == excuse_of(visits, repairs, done) }
+
+    if visit.is_repair_declined() {
+      excuses.push(at)
+    } else if at > 0
+        and excuses[at - 1] is some(excuse)
+        and visits[at - 1].passes_excuse_to(visit, visits[excuse].advised_repair, repairs) {
+      excuses.push(excuse)
+    } else {
+      excuses.push(refusals[at])
+    }
+  }
+
+  excuses
 }
 
-// Returns the last visit's excuse, if the next one takes it.
-fn History.excuse_passed_to(self, next: Visit) -> Size? {
-  fix = try @visits.last()
-  excuse = try @excuses[@visits.size - 1]
-  declined = @visits[excuse].advised_repair
+fn Visit.passes_excuse_to(self, next: Visit, declined: Repair?, repairs: [RepairDone]) -> Bool {
+  proved require is_oldest_first(repairs)
+
   has_new_advice = next.advised_repair is not none
     and (next.advised_repair != declined or next.repair_decision is not none)
-  if not fix.is_repeated_by(next) or next.cause != fix.cause or has_new_advice { return none }
+  if not @is_repeated_by(next) or next.cause != @cause or has_new_advice { return false }
 
-  // If a repair before the last visit had carried out the advice, that visit would have no excuse.
-  between = @repairs_between(fix.visited_at, next.visited_at)
-  if between.any(done => done.repair == declined) { none } else { excuse }
+  // If a repair before this visit had carried out the advice, it would have no excuse to pass on.
+  not is_made_between(repairs, declined, @visited_at, next.visited_at)
+}
+
+// For each visit whose advice has no decision, returns the later visit whose refusal answers it.
+fn find_later_refusals(visits: [Visit], repairs: [RepairDone]) -> List<Size?> {
+  proved require is_in_order(visits) and is_oldest_first(repairs)
+  claim result.size == visits.size
+  claim every at in 0..visits.size { result[at] == later_refusal(visits, repairs, at) }
+
+  var refusals = List<Size?>.filled(visits.size, none)
+  for at in reverse 0..visits.size {
+    invariant refusals.size == visits.size
+    invariant every left in 0..at { refusals[left] is none }
+    invariant every done in at..visits.size {
+      refusals[done] == later_refusal(visits, repairs, done)
+    }
+
+    // It only looks as far as the same advice, which either has a decision or shares its answer.
+    visit = visits[at]
+    if visit.advised_repair is none or visit.repair_decision is not none { continue }
+    next = advised_again(visits, at) else continue
+    again = visits[next]
+    if is_made_between(repairs, visit.advised_repair, visit.visited_at, again.visited_at) {
+      continue
+    }
+
+    refusals[at] = if again.is_repair_declined() { next } else { refusals[next] }
+  }
+
+  refusals
+}
+
+// Returns the position of the next visit in this one's episode that gives the same advice.
+fn advised_again(visits: [Visit], at: Size) -> Size? {
+  require at < visits.size
+
+  for next in at + 1..visits.size {
+    if not visits[next - 1].is_repeated_by(visits[next]) { return none }
+    if visits[next].advised_repair == visits[at].advised_repair { return next }
+  }
+
+  none
 }
 
 // Both ends are included.
-fn History.repairs_between(self, first: Moment, last: Moment) -> [RepairDone] {
+fn is_made_between(repairs: [RepairDone], kind: Repair?, first: Moment, last: Moment) -> Bool {
   require first <= last
+  proved require is_oldest_first(repairs)
+  claim result == any done in repairs { done.repair == kind and first <= done.repaired_at <= last }
 
-  start = @repairs.partition_point(done => done.repaired_at < first)
-  end = @repairs.partition_point(done => done.repaired_at <= last)
-  @repairs[start..end]
+  start = repairs.partition_point(done => done.repaired_at < first)
+  end = repairs.partition_point(done => done.repaired_at <= last)
+  repairs[start..end].any(done => done.repair == kind)
 }
 
 // Returns the position of the visit whose declined repair excuses this one, if any does.
@@ -103,11 +155,17 @@ pub fn History.excused_by(self, at: Size) -> Size? {
   claim result == excuse_of(@visits, @repairs, at)
   claim (result == at) == (this.repair_decision == :declined)
 
-  // Nobody is excused without a refusal, or by one whose repair had been made when they came.
+  // Nobody is excused without a refusal, or by an earlier one whose repair had been made when they
+  // came.
   claim if result is some(excuse) {
-    excuse <= at
+    excuse < @visits.size
       and @visits[excuse].repair_decision == :declined
-      and (excuse == at or not is_carried_out_by(this.visited_at, @visits[excuse], @repairs))
+      and (excuse >= at or not is_carried_out_by(this.visited_at, @visits[excuse], @repairs))
+  }
+
+  // A later refusal only reaches back as far as advice that it answers.
+  claim if result is some(excuse) and excuse > at {
+    any advice in 0..=at { later_refusal(@visits, @repairs, advice) == excuse }
   }
 
   @excuses[at]
@@ -141,6 +199,20 @@ pub fn History.callback(self, at: Size) -> Size? {
 
 spec fn is_earlier_on_drain(earlier: Visit, later: Visit) -> Bool {
   earlier.drain_id == later.drain_id and earlier.visited_at < later.visited_at
+}
+
+// The visits are all to one drain, oldest first, and no two were at the same moment.
+pub spec fn is_in_order(visits: [Visit]) -> Bool {
+  every later in 0..visits.size {
+    every earlier in 0..later { is_earlier_on_drain(visits[earlier], visits[later]) }
+  }
+}
+
+// Repairs may tie.
+spec fn is_oldest_first(repairs: [RepairDone]) -> Bool {
+  every later in 0..repairs.size {
+    every earlier in 0..later { repairs[earlier].repaired_at <= repairs[later].repaired_at }
+  }
 }
 
 spec fn is_in_guarantee(visit: Visit, moment: Moment) -> Bool {
@@ -178,21 +250,56 @@ spec fn is_carried_out_by(time: Moment, advice: Visit, repairs: [RepairDone]) ->
   }
 }
 
-// A callback is charged to the visit just before it, as `charged_to` shows.
 spec fn excuse_of(visits: [Visit], repairs: [RepairDone], at: Int) -> Int? {
   claim if result is some(excuse) {
-    0 <= excuse <= at < visits.size and visits[excuse].repair_decision == :declined
+    is_one_episode(visits, min(at, excuse), max(at, excuse))
+      and visits[excuse].repair_decision == :declined
+  }
+
+  claim if result is some(excuse) and excuse > at {
+    any advice in 0..=at { later_refusal(visits, repairs, advice) == excuse }
   }
 
   visit = try visits.get(at)
   if visit.repair_decision == :declined { return at }
-  fix = try visits.get(at - 1)
-  excuse = try excuse_of(visits, repairs, at - 1)
-  if joins_episode(visit, fix) and takes_excuse(visit, fix, visits[excuse], repairs) {
-    excuse
-  } else {
-    none
+  if visits.get(at - 1) is some(fix)
+      and excuse_of(visits, repairs, at - 1) is some(excuse)
+      and joins_episode(visit, fix)
+      and takes_excuse(visit, fix, visits[excuse], repairs) {
+    return excuse
   }
+
+  later_refusal(visits, repairs, at)
+}
+
+spec fn later_refusal(visits: [Visit], repairs: [RepairDone], at: Int) -> Int? {
+  visit = try visits.get(at)
+  if visit.repair_decision is not none { return none }
+  answer = try next_decision(visits, at, try visit.advised_repair)
+  is_made = is_carried_out_by(visits[answer].visited_at, visit, repairs)
+  if visits[answer].repair_decision == :declined and not is_made { answer } else { none }
+}
+
+// The first visit after this one in its episode that has a decision on that kind of repair.
+spec fn next_decision(visits: [Visit], at: Int, kind: Repair) -> Int? {
+  claim every answer in 0..visits.size {
+    (result == answer)
+      == (at < answer
+        and is_one_episode(visits, at, answer)
+        and decides(visits[answer], kind)
+        and every between in at + 1..answer { not decides(visits[between], kind) })
+  }
+
+  claim if result is some(answer) { 0 <= at < answer < visits.size }
+  decreases max(visits.size - at, 0)
+
+  (visit, next) = (try visits.get(at), try visits.get(at + 1))
+  if not joins_episode(next, visit) { return none }
+  if decides(next, kind) { at + 1 } else { next_decision(visits, at + 1, kind) }
+}
+
+spec fn decides(visit: Visit, kind: Repair) -> Bool {
+  visit.advised_repair == kind and visit.repair_decision is not none
 }
 
 spec fn takes_excuse(repeat: Visit, fix: Visit, declined: Visit, repairs: [RepairDone]) -> Bool {

@@ -40,6 +40,24 @@ fn Model.carrying_out(self, job: Job) -> List<Repair> {
 
 pub fn Model.excuse_of(self, job: Job) -> Job? {
   if job.decision == "declined" { return job }
+  @excuse_taken_by(job) else @later_refusal_of(job)
+}
+
+fn Model.later_refusal_of(self, job: Job) -> Job? {
+  if job.advice is none or job.decision is not none { return none }
+  decided = @jobs.filter(other => {
+    other.visited > job.visited
+      and other.advice == job.advice
+      and other.decision is not none
+      and @episode_of(other) == @episode_of(job)
+  })
+
+  next = try decided.min_by(other => other.visited)
+  is_unmade = @carrying_out(job).all(repair => repair.made > next.visited)
+  if next.decision == "declined" and is_unmade { next } else { none }
+}
+
+fn Model.excuse_taken_by(self, job: Job) -> Job? {
   fix = try @fix_of(job)
   refused = try @excuse_of(fix)
   still_stands = job.cause == fix.cause

@@ -2,16 +2,19 @@
 import ./history { History, RepairDone, Visit }
 
 pub type Splitter {
-  pub readonly current: History = History(),
+  pub readonly visits: List<Visit> = [],
+  pub readonly repairs: List<RepairDone> = [],
   added: ProofOnly<List<Visit>> = proof_only([]),
   returned: ProofOnly<List<History>> = proof_only([]),
 }
+  claim history.is_in_order(@visits)
+
   // No visit is lost or repeated.
-  claim @returned.flat_map(drain => drain.visits) + @current.visits == @added
+  claim @returned.flat_map(drain => drain.visits) + @visits == @added
 
   // A history is only returned once it's whole. Cutting one in two would lose a callback.
   claim every drain in @returned {
-    @current.visits.last() is some(last)
+    @visits.last() is some(last)
       and drain.visits.size > 0
       and every visit in drain.visits { visit.drain_id < last.drain_id }
   }
@@ -26,27 +29,22 @@ pub fn Splitter.new() -> Splitter { Splitter {} }
 // Returns the drain before, if this visit begins a new one. They have to come in order of drain,
 // and then of time. A drain's repairs all come with its first visit.
 pub fn Splitter.add(edit self, visit: Visit, repairs: [RepairDone] = []) -> History? {
-  require @current.visits.last() is not some(last) or last.drain_id <= visit.drain_id
-  require repairs.is_empty() or @current.visits.last()?.drain_id != visit.drain_id
+  require @visits.last() is not some(last) or last.drain_id < visit.drain_id or visit.follows(last)
+  require repairs.is_empty() or @visits.last()?.drain_id != visit.drain_id
   claim @added == old @added + [visit]
   claim @returned == if result is some(drain) { old @returned + [drain] } else { old @returned }
-  claim if @current.visits.size == 1 {
-    is_permutation(@current.repairs, repairs)
-  } else {
-    @current.repairs == old @current.repairs
+  claim if result is some(drain) { is_permutation(drain.repairs, old @repairs) }
+  claim @repairs == if @visits.size == 1 { repairs } else { old @repairs }
+
+  var whole: History? = none
+  if @visits.last() is some(last) and last.drain_id != visit.drain_id {
+    drain = History.of(replace(edit @visits, []), @repairs)
+    @returned = proof_only(@returned + [drain])
+    whole = drain
   }
 
+  if @visits.is_empty() { @repairs = copy repairs }
+  @visits.push(visit)
   @added = proof_only(@added + [visit])
-  if @current.visits.last() is some(last) and last.drain_id != visit.drain_id {
-    @returned = proof_only(@returned + [@current])
-    return replace(edit @current, History.of([visit], repairs))
-  }
-
-  if @current.visits.is_empty() {
-    @current = History.of([visit], repairs)
-  } else {
-    @current.add(visit)
-  }
-
-  none
+  whole
 }

@@ -9,7 +9,7 @@ test "a drain's history is returned when the next drain begins" {
   expect rows.add(visit_to(1, 5)) is none
   expect rows.add(visit_to(1, 9)) is none
   expect rows.add(visit_to(4, 2)) == History.of([visit_to(1, 5), visit_to(1, 9)])
-  expect rows.current.visits == [visit_to(4, 2)]
+  expect rows.visits == [visit_to(4, 2)]
 }
 
 test "rows that are out of order stop a report, and don't make it wrong" {
@@ -27,5 +27,5 @@ test "each drain keeps the repairs that came with its first visit" {
   _ = (rows.add(visit_to(1, 5), relined), rows.add(visit_to(1, 9)))
   expect rows.add(visit_to(2, 5)) == History.of([visit_to(1, 5), visit_to(1, 9)], relined)
   expect rows.add(visit_to(3, 5), relined) == History.of([visit_to(2, 5)])
-  expect rows.current.repairs == relined
+  expect rows.repairs == relined
 }

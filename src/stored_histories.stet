@@ -57,5 +57,5 @@ pub fn each_drain(_: Owner, f: fn(History)) {
     },
   )
 
-  if not rows.current.visits.is_empty() { f(rows.current) }
+  if not rows.visits.is_empty() { f(History.of(rows.visits, rows.repairs)) }
 }

@@ -100,14 +100,23 @@ spec fn is_right(verdicts: [Verdict], at: Size, drain: History, now: Moment) -> 
     }
 }
 
-// A refusal never reaches into a later episode.
+// A refusal never reaches into another episode.
 pub proof fn an_excuse_stays_in_its_episode(drain: History, now: Moment, at: Size) {
   require at < drain.visits.size
   claim if drain.excused_by(at) is some(excuse) {
     judge(drain, now)[excuse].episode_id == judge(drain, now)[at].episode_id
   }
 
-  if at > 0 { an_excuse_stays_in_its_episode(drain, now, at - 1) }
+  if drain.excused_by(at) is some(excuse) {
+    one_episode_has_one_id(drain, now, min(at, excuse), max(at, excuse))
+  }
+}
+
+proof fn one_episode_has_one_id(drain: History, now: Moment, first: Size, last: Size) {
+  require is_one_episode(drain.visits, first, last)
+  claim judge(drain, now)[first].episode_id == judge(drain, now)[last].episode_id
+
+  if first < last { one_episode_has_one_id(drain, now, first, last - 1) }
 }
 
 // Whatever repairs a drain has, its visits have the same charges, episodes and guarantees.

@@ -1,4 +1,5 @@
 import ./samples { day, declined_on, repair_on, visit_on }
+import ./work
 
 fn outcomes(visits: [Visit], now: Moment) -> List<Outcome> {
   judge(History.of(visits), now).map(verdict => verdict.outcome)
@@ -58,4 +59,27 @@ test "a second refusal takes the place of the first" {
   expect excuses(visits, [repair_on(10, :descaling)]) == [5, 9, none]
 }
 
-expect judge(History(), day(0)).is_empty()
+fn advised_on(number: Int, repair: work.Repair = :relining) -> Visit {
+  Visit { ..visit_on(number), advised_repair: repair }
+}
+
+test "a later refusal reaches back to advice, unless a repair is from its moment to the refusal's" {
+  visits = [visit_on(1), advised_on(5), advised_on(9), declined_on(12)]
+  expect excuses(visits, [repair_on(4), repair_on(7, :descaling), repair_on(13)])
+    == [none, 12, 12, 12]
+  expect excuses(visits, [repair_on(each(5, 8))]) == [none, none, 12, 12]
+  expect excuses(visits, [repair_on(each(9, 10, 12))]) == [none, none, none, 12]
+}
+
+test "each kind of advice has its own next decision" {
+  descaling = Visit { ..declined_on(9), advised_repair: :descaling }
+  visits = [advised_on(1), advised_on(5, :descaling), visit_on(7), descaling, declined_on(12)]
+  expect excuses(visits) == [12, 9, 9, 9, 12]
+}
+
+test "advice that was accepted isn't excused by a later refusal" {
+  accepted = Visit { ..advised_on(5), repair_decision: :accepted }
+  expect excuses([advised_on(1), accepted, declined_on(9)]) == [none, none, 9]
+}
+
+expect judge(History.of([]), day(0)).is_empty()

@@ -58,16 +58,21 @@ def check_reports():
           from visit window by_drain as (partition by drain_id order by visited_at)),
         linked as (
           select *, coalesce(lag(failed) over by_drain = 1 and lag(cause) over by_drain = cause, false)
-            as is_same_trouble
+            as is_same_trouble,
+            count(*) filter (where failed = 0) over (by_drain rows unbounded preceding exclude current row)
+              as episode
           from judged window by_drain as (partition by drain_id order by visited_at)),
         runs as (
           select *, max(visited_at) filter (where not is_same_trouble) over so_far as began_at,
-            max(visited_at) filter (where repair_decision = 'declined') over so_far as declined_at
+            max(visited_at) filter (where repair_decision = 'declined') over so_far as declined_at,
+            max(visited_at) filter (where repair_decision = 'declined')
+              over (partition by drain_id, episode) as last_declined_at
           from linked window so_far as (partition by drain_id order by visited_at)),
         rated as (
           select *, avg(failed) over (partition by cause) as chance from runs
           where visited_at + interval '720 hours' <= now()
-            and (declined_at is null or declined_at < began_at))
+            and (declined_at is null or declined_at < began_at)
+            and (last_declined_at is null or last_declined_at < visited_at))
         select crew_id, count(*), sum(failed), sum(chance) from rated group by crew_id""")
     ranking = {line["crew_id"]: line for line in call("GET", "/reports/crews")["crews"]}
     rates = call("GET", "/reports/rates")
@@ -155,6 +160,16 @@ def check_late_refusal():
     assert all(each["verdict"]["excused_by"] == visit["id"] for each in episode)
 
 
+def check_last_refusal():
+    # A refusal on the worst drain's last visit answers all the advice before it.
+    episode = call("GET", "/drains/1/episodes")["items"][0]["visits"]
+    call("PATCH", f"/visits/{episode[0]['id']}", {"repair_decision": None})
+    advice = {"advised_repair": "relining", "repair_decision": "declined"}
+    last = call("PATCH", f"/visits/{episode[-1]['id']}", advice)
+    episode = call("GET", "/drains/1/episodes")["items"][0]["visits"]
+    assert all(each["verdict"]["excused_by"] == last["id"] for each in episode)
+
+
 def check_cures():
     wanted = dict(sql("""
         select drain_id, count(*) filter (where visited_at > last) from visit
@@ -202,3 +217,4 @@ with running_server():
     check_advice()
     check_long_refusal(relining)
     check_late_refusal()
+    check_last_refusal()
