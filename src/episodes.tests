@@ -193,12 +193,12 @@ test "a refusal, a repair and callbacks that are entered at once are judged by t
 
 // Records a call and its visit for roots, both at 02:00 on that day of 2026.
 fn add_visit(crew: Int, on: Str, advice: Str = `{}`) {
-  id = add_visit_at(1, crew, "{on}T02:00", "{on}T02:00").int_at("id")
+  id = add_visit_at(crew, "{on}T02:00", "{on}T02:00").int_at("id")
   expect owner().patch("/visits/{id}", advice).status() == 200
 }
 
-fn add_visit_at(drain: Int, crew: Int, called: Str, visited: Str) -> Reply {
-  call = scenes.new_call(drain, crew, "2026-{called}:00Z")
+fn add_visit_at(crew: Int, called: Str, visited: Str) -> Reply {
+  call = scenes.new_call(1, crew, "2026-{called}:00Z")
   body = json.object().put("visited_at", "2026-{visited}:00Z").put("cause", "roots")
   owner().post("/calls/{call}/visit", body.put("method", "rodding").finish())
 }
@@ -278,5 +278,60 @@ test "a refusal that already stands is named in place of a later one" {
     add_late_refusal()
     add_visit(2, "05-25", declined)
     expect judged(4) == "excused 4, excused 4, excused 3, excused 4"
+  })
+}
+
+// ## Two calls about one blockage
+
+// Returns each visit's `callback_of` and `called_back_by`.
+fn links(ids: [Int]) -> List<Text> {
+  ids.map(id => "{charged_to(id)} {owner().get("/visits/{id}").json_at("verdict.called_back_by")}")
+}
+
+// Returns the id of each of the drain's episodes, and its numbers of visits and callbacks.
+fn episode_lines() -> List<(Int, Int, Int)> {
+  listed = owner().get("/drains/1/episodes")
+  List.filled_by(
+    listed.int_at("items.size"),
+    at => (
+      listed.int_at("items.{at}.id"),
+      listed.int_at("items.{at}.visits.size"),
+      listed.int_at("items.{at}.callbacks"),
+    ),
+  )
+}
+
+test "a crew that was called before another's fix shares its episode, and isn't its callback" {
+  with_two_crews(() => {
+    _ = add_visit_at(1, "06-01T01:00", "06-01T02:00")
+    _ = add_visit_at(2, "06-01T01:05", "06-01T02:10")
+    expect judged(2) == "lasted, lasted" and links([1, 2]) == ["null null", "null null"]
+    expect episode_lines() == [(1, 2, 0)]
+
+    add_visit(1, "06-10")
+    expect judged(3) == "lasted, called_back, lasted"
+    expect links([1, 2, 3]) == ["null null", "null 3", "2 null"]
+    expect episode_lines() == [(1, 3, 1)] and chronic_line() == "3 1 0 null null"
+
+    _ = owner().patch("/visits/1", declined)
+    expect judged(3) == "excused 1, excused 1, excused 1"
+  })
+}
+
+test "it's still a callback if the call came at the moment of the fix, or the crew is the same" {
+  (crew, called) = each((2, "06-01T02:00"), (1, "06-01T01:05"))
+  with_two_crews(() => {
+    _ = add_visit_at(1, "06-01T01:00", "06-01T02:00")
+    _ = add_visit_at(crew, called, "06-01T02:10")
+    expect judged(2) == "called_back, lasted" and links([1, 2]) == ["null 2", "1 null"]
+  })
+}
+
+test "a crew that answers an old call after another crew's fix isn't charged to that crew" {
+  with_two_crews(() => {
+    add_visit(2, "06-10")
+    late = add_visit_at(1, "06-01T02:00", "06-11T02:00")
+    expect late.status() == 201 and late.json_at("verdict.callback_of") == "null"
+    expect judged(2) == "lasted, lasted"
   })
 }
