@@ -179,6 +179,11 @@ pub fn History.charged_to(self, at: Size) -> Size? {
     (result == other) == is_callback_of(@visits, @visits[at], @visits[other])
   }
 
+  // Another crew's visit is only held against a fix if its call came once that fix was made.
+  claim if result is some(blamed) and @visits[blamed].crew_id != @visits[at].crew_id {
+    @visits[at].called_at >= @visits[blamed].visited_at
+  }
+
   if at > 0 and @visits[at - 1].is_repeated_by(@visits[at]) { at - 1 } else { none }
 }
 

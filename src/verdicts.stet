@@ -29,10 +29,13 @@ pub fn outcome(drain: History, at: Size, now: Moment) -> Outcome {
   claim (result == :excused) == (is_over and is_excused)
   claim (result == :called_back) == (is_over and not is_excused and has_callback)
 
-  // Nobody is blamed for a declined repair, or for a drain that no crew went back to.
+  // Nobody is blamed for a declined repair, or for a drain that they never went back to and that
+  // nobody rang about again.
   claim if result == :called_back {
-    this.repair_decision != :declined
-      and any other in drain.visits { other.visited_at > this.visited_at }
+    this.repair_decision != :declined and any other in drain.visits {
+      other.visited_at > this.visited_at
+        and (other.crew_id == this.crew_id or other.called_at >= this.visited_at)
+    }
   }
 
   // Nor when the customer's next answer to the advice is a refusal, whichever visit it's on.
