@@ -10,7 +10,8 @@
 
 ## Rules that must always hold
 1. A callback is charged to exactly one visit: the latest earlier one on that drain, whatever order
-   the visits were entered in.
+   the visits were entered in. A fix is never charged with another crew's visit whose call came before
+   that fix.
 2. A crew isn't blamed when the customer's next answer to its advice, in that episode and before the
    repair is made, is a refusal. That answer may be recorded on its own visit or a later one.
 3. A visit whose guarantee is still running stays out of the rates, even if it has already failed.
@@ -49,6 +50,8 @@ each visit's `called_at` beside its `visited_at`, and it can record or correct t
 - A call that's still open keeps no fix out of the rates. The fix shows as `lasted` once its guarantee
   ends, though the customer rang in time.
 - A late entry needs no approval, and the service doesn't store when or by whom a visit was entered.
+- A visit whose call came before another crew's fix isn't charged to an earlier visit either, even its
+  own crew's. If it comes after that fix's guarantee, it begins a new episode.
 - A return for a different cause is still a callback.
 - A visit with a declined repair stays out of all the rates, even if the fix lasted. So does each
   callback that the refusal passes to, whichever crew made it.

@@ -4,8 +4,17 @@ An HTTP service on Postgres that decides which emergency drain visits were repea
 and compares crews fairly given the kinds of blockage they faced.
 
 A visit is a **callback** if it, or its call, came during the guarantee of the latest earlier visit
-to that drain, and it's charged to that visit. A chain of callbacks is an **episode**. Each visit has
-one outcome, and only the last two count toward a rate:
+to that drain, and it's charged to that visit. A chain of such visits is an **episode**.
+
+There's one exception, for two calls about one blockage. A visit isn't a callback if another crew made
+the latest earlier visit, and its own call came strictly before that visit's time. It's charged to
+nobody, and no count of callbacks includes it. It still joins the episode, and takes or passes on an
+excuse, just as a callback would. The exception has limits:
+- It rests on the call's recorded time. A call that's logged with a time at or after the fix makes a
+  callback, even if the customer rang earlier, and one that's logged too early hides a real callback.
+- One crew that records both visits still has a callback.
+
+Each visit has one outcome, and only the last two count toward a rate:
 
 | Outcome | Meaning |
 |-|-|
@@ -140,9 +149,11 @@ report's `from` and `until` can be any time.
 
 ## What's proved, and what's tested
 Proved, for any history of a drain:
-- A visit is charged to another exactly when that's the latest earlier one and its guarantee covers
-  the visit or its call. No visit is charged with two callbacks.
-- A callback is in the episode of the visit that it's charged to, and any other visit begins one.
+- A visit is charged to another exactly when that's the latest earlier one, its guarantee covers the
+  visit or its call, and the exception above doesn't apply. No visit is charged with two callbacks, or
+  with another crew's visit whose call came before it.
+- A visit is in the episode of the one before if that one's guarantee covers it or its call, and
+  otherwise begins one. An episode's `callbacks` counts just its visits that are charged to another.
   Grouping visits into episodes lists each once, under the episode that its verdict names.
 - A visit's `excused_by` is exactly what the rules above give. It always names a visit in the same
   episode whose repair was declined. An earlier one's advice hadn't yet been carried out, and a later

@@ -52,14 +52,14 @@ fn episodes_of(judged: [JudgedVisit]) -> List<Episode> {
   // Each visit is listed once, under the episode that its verdict names.
   claim result.flat_map(episode => episode.visits) == judged
   claim every episode in result {
-    episode.callbacks == episode.visits.size - 1
+    episode.callbacks == episode.visits.count(visit => visit.verdict.callback_of is not none)
       and every visit in episode.visits { visit.verdict.episode_id == episode.id }
   }
 
   runs = judged.chunks_by(visit => visit.verdict.episode_id)
   episodes = runs.map(run => Episode {
     id: run[0].verdict.episode_id,
-    callbacks: run.size - 1,
+    callbacks: run.count(visit => visit.verdict.callback_of is not none),
     visits: copy run,
   })
 

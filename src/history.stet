@@ -32,7 +32,7 @@ pub fn Visit.follows(self, earlier: Visit) -> Bool {
 }
 
 // The call's time counts too, so that a slow response can't hide a failed fix.
-fn Visit.is_repeated_by(self, next: Visit) -> Bool {
+fn Visit.shares_episode_with(self, next: Visit) -> Bool {
   @guarantees(next.called_at) or @guarantees(next.visited_at)
 }
 
@@ -90,7 +90,7 @@ fn Visit.passes_excuse_to(self, next: Visit, declined: Repair?, repairs: [Repair
 
   has_new_advice = next.advised_repair is not none
     and (next.advised_repair != declined or next.repair_decision is not none)
-  if not @is_repeated_by(next) or next.cause != @cause or has_new_advice { return false }
+  if not @shares_episode_with(next) or next.cause != @cause or has_new_advice { return false }
 
   // If a repair before this visit had carried out the advice, it would have no excuse to pass on.
   not is_made_between(repairs, declined, @visited_at, next.visited_at)
@@ -130,7 +130,7 @@ fn advised_again(visits: [Visit], at: Size) -> Size? {
   require at < visits.size
 
   for next in at + 1..visits.size {
-    if not visits[next - 1].is_repeated_by(visits[next]) { return none }
+    if not visits[next - 1].shares_episode_with(visits[next]) { return none }
     if visits[next].advised_repair == visits[at].advised_repair { return next }
   }
 
@@ -171,6 +171,14 @@ pub fn History.excused_by(self, at: Size) -> Size? {
   @excuses[at]
 }
 
+// Every callback does, and so can a visit that's charged to nobody.
+pub fn History.continues_episode(self, at: Size) -> Bool {
+  require at < @visits.size
+  claim result == is_one_episode(@visits, at - 1, at)
+
+  at > 0 and @visits[at - 1].shares_episode_with(@visits[at])
+}
+
 // Returns the position of the visit that this one is a callback of, or none if it isn't a callback.
 pub fn History.charged_to(self, at: Size) -> Size? {
   require at < @visits.size
@@ -184,7 +192,10 @@ pub fn History.charged_to(self, at: Size) -> Size? {
     @visits[at].called_at >= @visits[blamed].visited_at
   }
 
-  if at > 0 and @visits[at - 1].is_repeated_by(@visits[at]) { at - 1 } else { none }
+  if not @continues_episode(at) { return none }
+  (fix, visit) = (@visits[at - 1], @visits[at])
+  is_same_blockage = visit.crew_id != fix.crew_id and visit.called_at < fix.visited_at
+  if is_same_blockage { none } else { at - 1 }
 }
 
 // Returns the position of the callback that's charged to this visit, if there's one.
@@ -234,6 +245,7 @@ pub spec fn is_callback_of(visits: [Visit], repeat: Visit, fix: Visit) -> Bool {
       is_earlier_on_drain(fix, other) and is_earlier_on_drain(other, repeat)
     })
     and joins_episode(repeat, fix)
+    and not (repeat.crew_id != fix.crew_id and repeat.called_at < fix.visited_at)
 }
 
 // However busy a drain is, one visit never has two callbacks held against it.

@@ -24,6 +24,14 @@ test "a call from before a fix only counts if the crew returns within its guaran
   expect History.of([visit_on(1), stale]).charged_to(1) is none
 }
 
+test "another crew's call from just before a fix isn't its callback, but can join its episode" {
+  early = Visit { ..visit_on(2), crew_id: 2, called_at: day(1) - 1us }
+  drain = History.of([visit_on(1), early])
+  expect drain.charged_to(1) is none and drain.callback(0) is none and drain.continues_episode(1)
+  expect History.of([visit_on(1), Visit { ..early, called_at: day(1) }]).charged_to(1) == 0
+  expect not History.of([visit_on(1), Visit { ..early, visited_at: day(31) }]).continues_episode(1)
+}
+
 test "an older visit with a longer guarantee isn't charged in place of the latest" {
   long = Visit { ..visit_on(0), guarantee_days: 365 }
   expect History.of([long, visit_on(40), visit_on(100)]).charged_to(2) is none

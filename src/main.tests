@@ -195,7 +195,9 @@ fn check_episodes(model: Model, drain: Int) {
   jobs = model.jobs.filter(job => job.drain == drain).sorted_by(job => job.visited)
   episodes = jobs.group_by(job => model.episode_of(job))
   listed = owner().get("/drains/{drain}/episodes")
-  expect rows(listed, "items", "id callbacks") == episodes.map((id, own) => "{id} {own.size - 1}")
+  expect rows(listed, "items", "id callbacks")
+    == episodes.map((id, own) => { "{id} {own.count(job => model.fix_of(job) is not none)}" })
+
   for at, own in episodes.values() {
     expect rows(listed, "items.{at}.visits", "id") == own.map(job => "{job.id}")
   }
@@ -366,7 +368,7 @@ test "they still agree after a busy few months" (actions: Actions, asked: Questi
   opening: List<Action> = [
     visit(1, 1, 0, 0, :roots, :rodding),
     visit(1, 2, 2, 2, :roots, :jetting),   // Only its call is within the guarantee.
-    visit(1, 3, 1, 4, :grease, :jetting),  // Only its visit is.
+    visit(1, 3, 1, 4, :grease, :jetting),  // Only its visit is, and its call came before that fix.
     visit(1, 1, 8, 0, :silt, :chemical),   // The guarantee has just ended.
     :set_guarantee(1),
     visit(2, 2, 1, 0, :grease, :rodding),
@@ -466,6 +468,23 @@ test "they still agree when the visits in one long episode come with their decis
     crew = 1 + called % 3
     entry = Entry { drain: 1, crew, called, delay: 0, cause: :roots, method: :rodding, advice }
     opening.push(:record_with_decision(entry, decision))
+  }
+
+  play(opening + actions, [Question {}, asked])
+}
+
+// Draws seldom have one drain's calls waiting as other crews arrive.
+test "they still agree when the calls in one long episode overlap" (
+  answers: [(Id, Delay, Kind?, Decision?); 6],
+  actions: Actions,
+  asked: Question,
+) {
+  set_time_limit(5m)
+  var opening = List<Action>()
+  for at, (crew, delay, advice, decision) in answers {
+    called = Step.of(4 + at - delay) else panic("the visits are at steps 4 to 9")
+    entry = Entry { drain: 1, crew, called, delay, cause: :roots, method: :rodding, advice }
+    opening.push(:record_with_decision(entry, if advice is none { none } else { decision }))
   }
 
   play(opening + actions, [Question {}, asked])

@@ -19,18 +19,24 @@ pub data Repair { id: Int, drain: Int, kind: Text, made: Int }
 // The present is a few hours after the step `today`.
 pub data Model { jobs: List<Job> = [], repairs: List<Repair> = [], today: Int }
 
-pub fn Model.fix_of(self, job: Job) -> Job? {
+// Returns the job before this one in its episode.
+fn Model.previous(self, job: Job) -> Job? {
   earlier = @jobs.filter(other => other.drain == job.drain and other.visited < job.visited)
   latest = try earlier.max_by(other => other.visited)
   is_covered = [job.called, job.visited].any(step => 0 <= step - latest.visited < latest.guarantee)
   if is_covered { latest } else { none }
 }
 
+pub fn Model.fix_of(self, job: Job) -> Job? {
+  fix = try @previous(job)
+  if fix.crew == job.crew or fix.visited <= job.called { fix } else { none }
+}
+
 pub fn Model.callback_of(self, job: Job) -> Job? {
   @jobs.first_where(other => @fix_of(other) == job)
 }
 
-pub fn Model.episode_of(self, job: Job) -> Int { @episode_of(@fix_of(job) else return job.id) }
+pub fn Model.episode_of(self, job: Job) -> Int { @episode_of(@previous(job) else return job.id) }
 
 fn Model.carrying_out(self, job: Job) -> List<Repair> {
   @repairs.filter(each => {
@@ -58,7 +64,7 @@ fn Model.later_refusal_of(self, job: Job) -> Job? {
 }
 
 fn Model.excuse_taken_by(self, job: Job) -> Job? {
-  fix = try @fix_of(job)
+  fix = try @previous(job)
   refused = try @excuse_of(fix)
   still_stands = job.cause == fix.cause
     and (job.advice is none or (job.advice == refused.advice and job.decision is none))

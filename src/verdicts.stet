@@ -72,15 +72,19 @@ pub fn judge(drain: History, now: Moment) -> List<Verdict> {
   claim result.size == drain.visits.size
   claim every at in 0..result.size { is_right(result, at, drain, now) }
 
+  // A callback is in the episode of the visit that it's charged to.
+  claim every at in 0..result.size {
+    if drain.charged_to(at) is some(fix) { result[at].episode_id == result[fix].episode_id }
+  }
+
   var verdicts = List<Verdict>()
   for at, visit in drain.visits {
-    fix = drain.charged_to(at)
     verdicts.push(Verdict {
       outcome: outcome(drain, at, now),
       guarantee_ends_at: visit.guarantee_ends_at(),
-      callback_of: fix.map(other => drain.visits[other].id),
+      callback_of: drain.charged_to(at).map(other => drain.visits[other].id),
       called_back_by: drain.callback(at).map(other => drain.visits[other].id),
-      episode_id: if fix is some(other) { verdicts[other].episode_id } else { visit.id },
+      episode_id: if drain.continues_episode(at) { verdicts[at - 1].episode_id } else { visit.id },
       excused_by: drain.excused_by(at).map(other => drain.visits[other].id),
     })
   }
@@ -88,7 +92,8 @@ pub fn judge(drain: History, now: Moment) -> List<Verdict> {
   verdicts
 }
 
-// A callback joins the episode of the visit that it's charged to, and any other visit begins one.
+// A visit joins the episode of the one before if that one's guarantee covers it or its call, and
+// otherwise begins one.
 spec fn is_right(verdicts: [Verdict], at: Size, drain: History, now: Moment) -> Bool {
   verdict = verdicts[at]
   verdict.outcome == outcome(drain, at, now)
@@ -96,11 +101,13 @@ spec fn is_right(verdicts: [Verdict], at: Size, drain: History, now: Moment) -> 
       == drain.visits[at].visited_at + 24h * drain.visits[at].guarantee_days
     and verdict.called_back_by == drain.callback(at).map(other => drain.visits[other].id)
     and verdict.excused_by == drain.excused_by(at).map(other => drain.visits[other].id)
-    and match drain.charged_to(at) {
-      some(fix) => verdict.callback_of == drain.visits[fix].id
-        and verdict.episode_id == verdicts[fix].episode_id
-      none => verdict.callback_of is none and verdict.episode_id == drain.visits[at].id
-    }
+    and verdict.callback_of == drain.charged_to(at).map(other => drain.visits[other].id)
+    and verdict.episode_id
+      == if is_one_episode(drain.visits, at - 1, at) {
+        verdicts[at - 1].episode_id
+      } else {
+        drain.visits[at].id
+      }
 }
 
 // A refusal never reaches into another episode.

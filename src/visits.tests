@@ -354,7 +354,7 @@ test "the office corrects a visit, or removes it and so reopens its call" {
 }
 
 // This is where rule 6 in NOTES.md stops.
-test "a crew's own date for a late entry decides who's charged, until the office corrects it" {
+test "a crew's own date for a late entry hides its callback, until the office corrects it" {
   with_server(() => {
     (moles, owls_id) = (new_crew_member(new_crew("Moles")), new_crew("Owls"))
     drain = new_drain("12 Mill Lane")
@@ -363,7 +363,7 @@ test "a crew's own date for a late entry decides who's charged, until the office
     expect outcome(owls_visit) == "lasted"
 
     late = moles.post("/calls/{open_call}/visit", rodded_at("2026-11-27T02:00:00Z")).int_at("id")
-    expect outcome(late) == "lasted" and outcome(owls_visit) == "called_back"
+    expect outcome(late) == "lasted" and outcome(owls_visit) == "lasted"
 
     // The office can see that it's dated six days after its call.
     dispatcher = scenes.new_dispatcher()

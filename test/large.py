@@ -54,12 +54,15 @@ def check_reports():
     wanted = sql("""
         with judged as (
           select *, coalesce(
-            lead(called_at) over by_drain < visited_at + interval '720 hours', false)::int as failed
+            lead(called_at) over by_drain < visited_at + interval '720 hours', false) as goes_on,
+            lead(crew_id) over by_drain <> crew_id and lead(called_at) over by_drain < visited_at
+              as is_same_blockage
           from visit window by_drain as (partition by drain_id order by visited_at)),
         linked as (
-          select *, coalesce(lag(failed) over by_drain = 1 and lag(cause) over by_drain = cause, false)
-            as is_same_trouble,
-            count(*) filter (where failed = 0) over (by_drain rows unbounded preceding exclude current row)
+          select *, (goes_on and not is_same_blockage)::int as failed,
+            coalesce(lag(goes_on) over by_drain and lag(cause) over by_drain = cause, false)
+              as is_same_trouble,
+            count(*) filter (where not goes_on) over (by_drain rows unbounded preceding exclude current row)
               as episode
           from judged window by_drain as (partition by drain_id order by visited_at)),
         runs as (
@@ -95,6 +98,14 @@ def check_worst_drain():
     [[count]] = sql("select count(*) from visit where drain_id = 1")
     episodes = call("GET", "/drains/1/episodes")["items"]
     assert sum(len(episode["visits"]) for episode in episodes) == int(count)
+
+    # It has no gap of 30 days, but the calls of one day all came before that day's first visit.
+    [[callbacks]] = sql("""
+        select count(*) filter (where is_callback) from (
+          select crew_id = lag(crew_id) over by_time or called_at >= lag(visited_at) over by_time
+            as is_callback
+          from visit where drain_id = 1 window by_time as (order by visited_at)) linked""")
+    assert [episode["callbacks"] for episode in episodes] == [int(callbacks)]
 
     # The texts are as long as they may be, in characters of four bytes.
     logged = call("POST", "/calls", {"drain_id": 1, "crew_id": 1, "problem": "🚽" * 2000})
