@@ -63,3 +63,26 @@ test "a refusal that an older build stored excuses its callback, until a repair 
     expect scenes.outcome(1) == "excused" and scenes.outcome(2) == "lasted"
   })
 }
+
+// ## Duplicates that an upgrade keeps
+
+const first_version: Size = 8  // How many of the migrations it had
+
+fn address_body(address: Str) -> Text { json.object().put("address", address).finish() }
+
+fn found_by(part: Str) -> List<Int> {
+  listed = owner().get("/properties?address={part.percent_encode()}")
+  List.filled_by(listed.int_at("items.size"), at => listed.int_at("items.{at}.id"))
+}
+
+const entered_twice: Sql = """
+  insert into property (address, address_key) values
+    ('9\u{a0}Elm Road', '9\u{a0}elm road'), ('9 Elm Road', '9 elm road')
+  """
+
+test "a search lists both of a pair that the first version let in" {
+  test_db.run(main.main, Migrations.steps[..first_version], inserts: [entered_twice], () => {
+    for part in ["9\u{a0}Elm Road", "9 Elm Road", "9 elm"] { expect found_by(part) == [1, 2] }
+    expect owner().post("/properties", address_body("9 ELM ROAD")).status() == 409
+  })
+}
