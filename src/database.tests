@@ -6,6 +6,7 @@ import server/scenarios
 import server/test_db
 import ./main
 import ./scenes { owner }
+import ./names
 
 with scenarios, Keys, keys.KeyChecks = scenes.test_keys()
 
@@ -84,5 +85,74 @@ test "a search lists both of a pair that the first version let in" {
   test_db.run(main.main, Migrations.steps[..first_version], inserts: [entered_twice], () => {
     for part in ["9\u{a0}Elm Road", "9 Elm Road", "9 elm"] { expect found_by(part) == [1, 2] }
     expect owner().post("/properties", address_body("9 ELM ROAD")).status() == 409
+  })
+}
+
+// Each of these is spelled in many ways, with the keys that the first version gave them. Property 1
+// has a drain for each too.
+const many_spellings: Sql = """
+  insert into property (address, address_key)
+    select address, lower(address collate "C")
+    from unnest(array[' ', '\u{a0}', '\u{3000}', ' \u{200b}']) gap,
+      unnest(array['', '\u{ad}']) mark,
+      unnest(array['Elm', 'Café']) street,
+      concat('9', gap, street, mark, ' Road') address;
+  insert into drain (property_id, label, label_key) select 1, address, address_key from property
+  """
+
+fn with_many_spellings(scene: fn()) {
+  test_db.run(main.main, Migrations.steps[..first_version], inserts: [many_spellings], scene)
+}
+
+// Returns the names in order of id, which starts at 1.
+fn stored(query: Sql) -> List<Text> {
+  test_db.rows(query).map(row => row[0] else panic("no name is null"))
+}
+
+fn ids_where(all: [Text], is_wanted: fn(Str) -> Bool) -> List<Int> {
+  List.filled_by(all.size, at => at + 1).filter(id => is_wanted(all[id - 1]))
+}
+
+const addresses: Sql = "select address from property order by id"
+const labels: Sql = "select label from drain order by id"
+
+type Offset = Int where 0 <= it <= 15
+
+test "after an upgrade, a search lists exactly the addresses that have its text" (
+  pieces: [(u8, Offset, Offset); 20],
+) {
+  with_many_spellings(() => {
+    all = stored(addresses)
+    parts = pieces.map(((pick, start, size)) => {
+      chars = all[pick % all.size].char_list()
+      chars[start % chars.size..].first_items(size + 1).map(char => "{char}").join("")
+    })
+
+    for part in all + parts.filter(each => names.Name.of(each) is not none) {
+      expect found_by(part) == ids_where(all, name => names.key(name).contains(names.key(part)))
+    }
+  })
+}
+
+test "a name stays taken until the last of its duplicates is corrected, in any order" (
+  picks: [u8; 8],
+) {
+  (field, query, path, new_path) = each(
+    ("address", addresses, "/properties", "/properties"),
+    ("label", labels, "/drains", "/properties/1/drains"),
+  )
+
+  with_many_spellings(() => {
+    (all, taken) = (stored(query), json.object().put(field, "9 ELM ROAD").finish())
+    var twins = ids_where(all, name => names.key(name) == "9 elm road")
+    for pick in picks {
+      expect owner().post(new_path, taken).status() == 409
+      id = twins.remove(pick % twins.size)
+      for name in [all[id - 1], "Corrected {id}"] {
+        expect owner().put("{path}/{id}", json.object().put(field, name).finish()).status() == 200
+      }
+    }
+
+    expect owner().post(new_path, taken).status() == 201
   })
 }
