@@ -32,6 +32,7 @@
 12. Verdicts, advice and reports follow the records as they stand, in whatever order they were
     entered, corrected or removed. A decision counts the same whether it came with its visit or by a
     correction.
+13. A search for a property's own address always lists that property.
 
 Rule 6 stops at what a crew reports, which is taken on trust. Its choice of `visited_at` can change its
 own verdicts and another crew's, and its choice of cause changes its expected callbacks and weights.
@@ -76,6 +77,9 @@ each visit's `called_at` beside its `visited_at`, and it can record or correct t
 - Crews' names, addresses, and the drain labels at one property are unique, ignoring case, spacing and
   invisible characters. Duplicates that an older build let in are kept. Names have up to 200
   characters, and a call's problem and a visit's notes have up to 2,000.
+- An address or a label stays taken until the last of its kept duplicates is corrected. Each can be
+  saved unchanged, but only one of them can be respelled as that same name, and the rest get 409.
+- A search with nothing visible in it gets 400, unless an older build stored that very address.
 - Accounts, crews, properties and drains are never deleted.
 - OWNER_TOKEN is only revoked by changing it. A request to replace or revoke account 1's token gets 409.
 - A crew's verdicts give it the ids of other crews' visits that are linked to its own. Of what they

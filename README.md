@@ -78,6 +78,10 @@ Then, in a shell with the same OWNER_TOKEN:
     api /calls/2/visit --json '{"visited_at": "2026-06-10T00:30:00Z", "cause": "roots", "method": "root_cutting"}'
     api /reports/rates      # One fix of two lasted, so the lasting_rate is 0.5000.
 
+A new version upgrades the database as it starts, so stop any older copies first. **Going back to an
+older version isn't supported.** One may still start, but it can let in a name that's already there,
+and store addresses that a search then misses.
+
 ## Routes
 Each takes a bearer token. OWNER_TOKEN is the first owner's, and the *office* is a dispatcher or an
 owner. Bodies are JSON, a field in brackets is optional, and a time is RFC 3339 and defaults to now.
@@ -112,6 +116,9 @@ owner. Bodies are JSON, a field in brackets is optional, and a time is RFC 3339 
 A list other than episodes or a report has up to 100 `items`, or fewer with `?limit=`, and a `next` to
 pass as `?after=`. A write that's sent again with the same `Idempotency-Key` header is only done once,
 unless it issues a token.
+
+`?address=` lists every property whose address has that text, compared as names are (see NOTES.md).
+That includes each duplicate that an upgrade kept.
 
 The three reports, and every list that has pages, answer 400 to a query parameter that they don't
 take, even an empty one. The reply's `field` names it.

@@ -147,5 +147,50 @@ pub Migrations is db.Schema {
         create index repair_by_drain on repair (drain_id, id)
         """,
     ),
+    // These give every row its name's key, even a duplicate, which `twin` numbers from 1. A row
+    // that's added or corrected has a `twin` of 0, so it still can't take a name that's in use.
+    db.step(
+      "create_rekey",
+      """
+        create function rekey(old_key text) returns text language sql
+          return normalize(btrim(regexp_replace(
+            regexp_replace(old_key,
+              '[\\u00ad\\u034f\\u061c\\u115f\\u1160\\u17b4\\u17b5\\u180b-\\u180f\\u200b-\\u200f'
+              || '\\u202a-\\u202e\\u2060-\\u206f\\u3164\\ufe00-\\ufe0f\\ufeff\\uffa0\\ufff0-\\ufff8'
+              || '\\U0001bca0-\\U0001bca3\\U0001d173-\\U0001d17a\\U000e0000-\\U000e0fff]', '', 'g'),
+            '[\\t-\\r \\u0085\\u00a0\\u1680\\u2000-\\u200a\\u2028\\u2029\\u202f\\u205f\\u3000]+',
+            ' ', 'g')))
+        """,
+    ),
+    db.step(
+      "number_twin_properties",
+      """
+        alter table property
+          add column twin integer not null default 0, drop constraint address_is_unique;
+        update property set address_key = fresh.key, twin = fresh.twin
+        from (
+          select id, key, row_number() over (partition by key order by key <> address_key, id) - 1
+            as twin
+          from property, rekey(address_key) key) fresh
+        where fresh.id = property.id and (fresh.key <> address_key or fresh.twin > 0);
+        alter table property add constraint address_is_unique unique (address_key, twin)
+        """,
+    ),
+    db.step(
+      "number_twin_drains",
+      """
+        alter table drain
+          add column twin integer not null default 0, drop constraint label_is_unique;
+        update drain set label_key = fresh.key, twin = fresh.twin
+        from (
+          select id, key,
+            row_number() over (partition by property_id, key order by key <> label_key, id) - 1
+              as twin
+          from drain, rekey(label_key) key) fresh
+        where fresh.id = drain.id and (fresh.key <> label_key or fresh.twin > 0);
+        alter table drain add constraint label_is_unique unique (property_id, label_key, twin)
+        """,
+    ),
+    db.step("drop_rekey", "drop function rekey"),
   ]
 }

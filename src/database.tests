@@ -1,6 +1,7 @@
 import json
 import keys
 import sql
+import tasks
 import server/db { Schema }
 import server/scenarios
 import server/test_db
@@ -154,5 +155,39 @@ test "a name stays taken until the last of its duplicates is corrected, in any o
     }
 
     expect owner().post(new_path, taken).status() == 201
+  })
+}
+
+test "a duplicate can't be respelled as its twin, even as the others are corrected at once" {
+  with_many_spellings(() => {
+    expect owner().put("/properties/2", address_body("9 ELM ROAD")).status() == 409
+    expect owner().put("/properties/1", address_body("9 ELM ROAD")).status() == 200
+
+    statuses = tasks.map_index(8, at => {
+      if at == 7 {
+        return owner().post("/properties", address_body("9 Elm Road")).status()
+      }
+
+      owner().put("/properties/{at + 1}", address_body("Corrected {at}")).status()
+    })
+
+    expect statuses == [200, 200, 200, 200, 200, 200, 200, 409] and found_by("9 elm") == [8]
+    expect owner().post("/properties", address_body("9 Elm Road")).status() == 409
+  })
+}
+
+// The first has nothing visible. In the second, today's key puts the accents in another order.
+const odd_addresses: Sql = """
+  insert into property (address, address_key) values
+    ('\u{200b}', '\u{200b}'), ('\u{3b1}\u{345}\u{200b}\u{301}', '\u{3b1}\u{3b9}\u{200b}\u{301}')
+  """
+
+test "even the oddest address that the first version let in finds its own property" {
+  test_db.run(main.main, Migrations.steps[..first_version], inserts: [odd_addresses], () => {
+    expect stored(addresses).map(address => found_by(address)) == [[1], [2]]
+    for blank in [" ", "\u{200c}", "a".repeat(201)] {
+      refused = owner().get("/properties?address={blank.percent_encode()}")
+      expect refused.status() == 400 and refused.text_at("field") == "address"
+    }
   })
 }

@@ -26,7 +26,7 @@ pub fn add_routes(edit router: http.Router<access.Identity>) {
 
 data Property is Json, Row { id: Id<Properties>, address: Text }
 data PropertyDetails is Json { address: Name }
-data Search is http.Query { address: Name? }
+data Search is http.Query { address: Text? }
 
 fn list_properties(
   office: Office,
@@ -34,12 +34,19 @@ fn list_properties(
   paging: Paging,
   _: QueryOnly<Search, Paging>,
 ) -> Page<Property> {
-  var rows = access.properties(office)
-  if search.address is some(part) {
-    rows = rows.where("strpos(address_key, {names.key(part)}) > 0")
+  rows = access.properties(office)
+  part = search.address else return db.page<Property>(rows, "id", paging.page())
+
+  // A property is always found by its own address, even one from an older build that has nothing
+  // visible in it, or whose key the upgrade couldn't work out exactly.
+  key = Name.of(copy part).map(name => names.key(name))
+  matching = rows.where("address = {part} or strpos(address_key, {key}) > 0")
+  page = db.page<Property>(matching, "id", paging.page())
+  if key is none and page.items.is_empty() {
+    fail input.invalid("address", "it must be 1 to 200 characters, and not blank")
   }
 
-  db.page<Property>(rows, "id", paging.page())
+  page
 }
 
 fn show_property(office: Office, edit tx: Tx, id: Int) -> Property {
@@ -55,11 +62,22 @@ fn add_property(office: Office, edit tx: Tx, new: PropertyDetails) -> Created<Pr
 }
 
 fn correct_property(office: Office, edit tx: Tx, id: Int, new: PropertyDetails) -> Property {
-  error.found(tx.execute_one<Property>("""
-    update {access.properties(office)}
-    set address = {new.address}, address_key = {names.key(new.address)}
+  rows = access.properties(office)
+  old_key = error.found(tx.one<Text>("select address_key from {rows} where id = {id}"))
+  corrected = row.required(tx.execute_one<Property>("""
+    update {rows}
+    set address = {new.address}, address_key = {names.key(new.address)},
+      twin = case when address = {new.address} then twin else 0 end
     where id = {id} returning *
     """))
+
+  // Only a `twin` of 0 keeps an address from being entered again, so any that's left takes it over.
+  tx.execute("""
+    update {rows} set twin = 0
+    where twin > 0 and id = (
+      select same.id from {rows} same where same.address_key = {old_key} order by same.twin limit 1)
+    """)
+  corrected
 }
 
 // ## Drains
@@ -92,8 +110,22 @@ fn add_drain(office: Office, edit tx: Tx, id: Int, new: DrainDetails) -> Created
 }
 
 fn correct_drain(office: Office, edit tx: Tx, id: Int, new: DrainDetails) -> Drain {
-  error.found(tx.execute_one<Drain>("""
-    update {access.drains(office)} set label = {new.label}, label_key = {names.key(new.label)}
+  rows = access.drains(office)
+  old_key = error.found(tx.one<Text>("select label_key from {rows} where id = {id}"))
+  corrected = row.required(tx.execute_one<Drain>("""
+    update {rows}
+    set label = {new.label}, label_key = {names.key(new.label)},
+      twin = case when label = {new.label} then twin else 0 end
     where id = {id} returning *
     """))
+
+  // As for a property, a duplicate that's left takes over the old label.
+  tx.execute("""
+    update {rows} set twin = 0
+    where twin > 0 and id = (
+      select same.id from {rows} same
+      where same.property_id = {corrected.property_id} and same.label_key = {old_key}
+      order by same.twin limit 1)
+    """)
+  corrected
 }
