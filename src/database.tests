@@ -79,13 +79,29 @@ fn found_by(part: Str) -> List<Int> {
 
 const entered_twice: Sql = """
   insert into property (address, address_key) values
-    ('9\u{a0}Elm Road', '9\u{a0}elm road'), ('9 Elm Road', '9 elm road')
+    ('9\u{a0}Elm Road', '9\u{a0}elm road'), ('9 Elm Road', '9 elm road'),
+    ('3 O''Neil St', '3 o''neil st'), ('3 O’Neil St', '3 o’neil st'),
+    ('7 O’Hara Road', '7 o’hara road');
+  insert into crew (name, name_key) values
+    ('Pat’s Crew', 'pat’s crew'), ('Pat‘s Crew', 'pat‘s crew'),
+    ('Al’s Crew', 'al’s crew'), ('Al''s Crew', 'al''s crew')
   """
 
-test "a search lists both of a pair that the first version let in" {
-  test_db.run(main.main, Migrations.steps[..first_version], inserts: [entered_twice], () => {
+test "a search lists both of a pair that an older build let in, and neither can be added again" {
+  ran = Migrations.steps[..each(first_version, 11)]
+  test_db.run(main.main, ran, inserts: [entered_twice], () => {
+    expect owner().get("/properties").int_at("items.size") == 5
     for part in ["9\u{a0}Elm Road", "9 Elm Road", "9 elm"] { expect found_by(part) == [1, 2] }
-    expect owner().post("/properties", address_body("9 ELM ROAD")).status() == 409
+    for part in ["O'Neil", "O’Neil"] { expect found_by(part) == [3, 4] }
+    expect found_by("O'Hara") == [5]
+    for address in ["9 ELM ROAD", "3 O‘Neil St", "7 O'Hara Road"] {
+      expect owner().post("/properties", address_body(address)).status() == 409
+    }
+
+    expect owner().get("/crews").int_at("items.size") == 4
+    for body in [`{"name":"Pat's Crew"}`, `{"name":"Al‘s Crew"}`] {
+      expect owner().post("/crews", body).status() == 409
+    }
   })
 }
 

@@ -51,3 +51,21 @@ test "an address that was pasted from a page or a message is the same as one tha
     }
   })
 }
+
+test "a phone's apostrophe is the same as a keyboard's, and is shown as it was typed" {
+  with_server(() => {
+    _ = new_drain("7 O’Hara Road")
+    for part in ["O'Hara", "o‘hara", "O’Hara"] {
+      expect owner().get("/properties?address={part.percent_encode()}").json_at("items")
+        == `[{"id":1,"address":"7 O’Hara Road"}]`
+    }
+
+    expect owner().post("/properties", `{"address":"7 O'Hara Road"}`).status() == 409
+    expect owner().post("/properties", `{"address":"7O'Hara Road"}`).status() == 201
+
+    _ = new_crew("Pat’s Crew")
+    expect owner().post("/crews", `{"name":"Pat's Crew"}`).status() == 409
+    expect owner().post("/properties/1/drains", `{"label":"Chef's sink"}`).status() == 201
+    expect owner().post("/properties/1/drains", `{"label":"Chef‘s sink"}`).status() == 409
+  })
+}
