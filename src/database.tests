@@ -110,11 +110,13 @@ test "a search lists both of a pair that an older build let in, and neither can 
 const many_spellings: Sql = """
   insert into property (address, address_key)
     select address, lower(address collate "C")
-    from unnest(array[' ', '\u{a0}', '\u{3000}', ' \u{200b}']) gap,
-      unnest(array['', '\u{ad}']) mark,
-      unnest(array['Elm', 'Café']) street,
-      concat('9', gap, street, mark, ' Road') address;
-  insert into drain (property_id, label, label_key) select 1, address, address_key from property
+    from unnest(array['Elm', 'Café', 'O’Neil', 'O‘Neil', 'O''Neil']) with ordinality streets (street, s),
+      unnest(array[' ', '\u{a0}', '\u{3000}', ' \u{200b}']) with ordinality gaps (gap, g),
+      unnest(array['', '\u{ad}']) with ordinality marks (mark, m),
+      concat('9', gap, street, mark, ' Road') address
+    order by s, g, m;
+  insert into drain (property_id, label, label_key)
+    select 1, address, address_key from property order by id
   """
 
 fn with_many_spellings(scene: fn()) {
@@ -132,6 +134,16 @@ fn ids_where(all: [Text], is_wanted: fn(Str) -> Bool) -> List<Int> {
 
 const addresses: Sql = "select address from property order by id"
 const labels: Sql = "select label from drain order by id"
+
+// This fails if names come to be compared in a new way, and no migration follows.
+test "after an upgrade, each address and label has the key that it would be given today" {
+  with_many_spellings(() => {
+    expect stored("select address_key from property order by id")
+      == stored(addresses).map(name => names.key(name))
+    expect stored("select label_key from drain order by id")
+      == stored(labels).map(name => names.key(name))
+  })
+}
 
 type Offset = Int where 0 <= it <= 15
 

@@ -25,3 +25,14 @@ test "any other character does" (char: Char) {
   is_unseen = char.is_space() or unicode.is_default_ignorable(char)
   expect (key("12{char} Mill Lane") == key("12 Mill Lane")) == is_unseen
 }
+
+const apostrophes: List<Char> = ['\'', '\u{2018}', '\u{2019}']
+
+test "it doesn't matter which apostrophes a name has, wherever they are" (parts: List<(Text, u8)>) {
+  typed = parts.map(((text, pick)) => "{text}{apostrophes[pick % 3]}").join("")
+  expect key(typed) == key(parts.map(((text, _)) => "{text}'").join(""))
+}
+
+test "no other character counts as an apostrophe" {
+  expect characters_where(char => key("{char}") == "'") == apostrophes
+}
