@@ -75,8 +75,9 @@ each visit's `called_at` beside its `visited_at`, and it can record or correct t
 - Once a call has a visit, only its `problem` can change. To move it to another drain or crew, remove
   the visit, correct the call, and record the visit again. It then gets today's guarantee length.
 - Crews' names, addresses, and the drain labels at one property are unique, ignoring case, spacing and
-  invisible characters. Duplicates that an older build let in are kept. Names have up to 200
-  characters, and a call's problem and a visit's notes have up to 2,000.
+  invisible characters, and counting ‘ and ’ as '. A missing space makes a different name. Names are
+  shown as they were typed, and duplicates that an older build let in are kept.
+- Names have up to 200 characters, and a call's problem and a visit's notes have up to 2,000.
 - An address or a label stays taken until the last of its kept duplicates is corrected. Each can be
   saved unchanged, but only one of them can be respelled as that same name, and the rest get 409.
 - A search with nothing visible in it gets 400, unless an older build stored that very address.

@@ -147,14 +147,13 @@ pub Migrations is db.Schema {
         create index repair_by_drain on repair (drain_id, id)
         """,
     ),
-    // These give every row its name's key, even a duplicate, which `twin` numbers from 1. A row
-    // that's added or corrected has a `twin` of 0, so it still can't take a name that's in use.
+    // This turns any earlier key into today's, which also straightens apostrophes.
     db.step(
       "create_rekey",
       """
         create function rekey(old_key text) returns text language sql
           return normalize(btrim(regexp_replace(
-            regexp_replace(old_key,
+            regexp_replace(translate(old_key, U&'\\2018\\2019', repeat('''', 2)),
               '[\\u00ad\\u034f\\u061c\\u115f\\u1160\\u17b4\\u17b5\\u180b-\\u180f\\u200b-\\u200f'
               || '\\u202a-\\u202e\\u2060-\\u206f\\u3164\\ufe00-\\ufe0f\\ufeff\\uffa0\\ufff0-\\ufff8'
               || '\\U0001bca0-\\U0001bca3\\U0001d173-\\U0001d17a\\U000e0000-\\U000e0fff]', '', 'g'),
@@ -162,6 +161,17 @@ pub Migrations is db.Schema {
             ' ', 'g')))
         """,
     ),
+    // A crew is never searched for or corrected, so a duplicate can keep its old key.
+    db.step(
+      "rekey_crews",
+      """
+        update crew set name_key = rekey(name_key) where id in (
+          select min(id) from crew group by rekey(name_key)
+          having every(name_key <> rekey(name_key)))
+        """,
+    ),
+    // These give every row its name's key, even a duplicate, which `twin` numbers from 1. A row
+    // that's added or corrected has a `twin` of 0, so it still can't take a name that's in use.
     db.step(
       "number_twin_properties",
       """
