@@ -119,3 +119,21 @@ test "a crew that gives all its visits a cause of its own has no ratio, and come
     expect owner().get("/reports/crews").int_at("crews.2.actual") == 3
   })
 }
+
+test "a crew with no callbacks, on a cause that never came back, did as well as the company" {
+  with_server(() => {
+    for id in 1..=5 { _ = new_crew("Crew {id}") }
+    drain = new_drain("1 Mill Lane")
+    for date in ["01-10", "03-01", "06-01", "09-01"] { _ = new_visit(drain, 1, "2026-{date}") }
+    for crew in [2, 3] {
+      _ = new_visit(new_drain("{crew} Mill Lane"), crew, "2026-01-10")
+      rooted = new_drain("{crew} High Street")
+      for date in ["2026-01-10", "2026-01-11"] { _ = new_visit(rooted, crew, date, "roots") }
+    }
+
+    _ = new_visit(new_drain("4 Mill Lane"), 4, "2026-01-10", "scale")
+    expect ranking() == ["Crew 1 1.00", "Crew 2 1.00", "Crew 3 1.00", "Crew 4 null", "Crew 5 null"]
+    expect owner().get("/reports/crews").json_at("crews.0.by_cause")
+      == `[{"cause":"grease","rated":4,"actual":0,"expected":0.0000,"weight":0.34}]`
+  })
+}
