@@ -115,6 +115,13 @@ pub proof fn no_worse_is_never_over_one(caseloads: [Caseload]) {
   claim if standing(caseloads).ratio() is some(ratio) { ratio <= 1 }
 }
 
+// A crew with no ratio is listed last. That only happens if it has nobody to be compared with.
+pub proof fn shared_work_always_has_a_ratio(caseloads: [Caseload]) {
+  require caseloads.sum(load => load.own.called_back) <= trillion
+  claim (standing(caseloads).ratio() is not none)
+    == caseloads.any(load => rated(load.own) < rated(load.company))
+}
+
 // ## The rules in README.md's words
 
 // In units of 0.0001, it's the crew's rated visits times the company's callback rate.
