@@ -48,8 +48,9 @@ takes, the more it's compared with itself. Each `by_cause` line therefore has a 
 of that cause's rated visits in the period that *other* crews made, rounded up to 0.01.
 
 A crew's `ratio` is the sum of weight × actual over its causes, divided by the sum of weight ×
-expected, from the figures as shown. It's null if the divisor is 0, and under 1 is better than the
-company. The crew's own `rated`, `actual` and `expected` aren't weighted. The ratio has limits:
+expected, from the figures as shown. Under 1 is better than the company. If the divisor is 0, it's 1.00
+if any of the crew's lines has a weight above 0, since it did as well as the company, and otherwise
+null. The crew's own `rated`, `actual` and `expected` aren't weighted. The ratio has limits:
 - Work that one crew alone faces has a weight of 0, and isn't judged, however well or badly it went.
 - A rank can still depend on a crew's mix of shared causes.
 - A recorded cause is taken on trust. A crew can keep visits out of its ratio by giving them a cause
@@ -185,7 +186,8 @@ Proved, for any drains and crews that a report is given:
   expected, or a ratio over 1.
 - A cause on which no other crew has a rated visit has no effect on a crew's ratio.
 - A ratio is rounded to the nearest 0.01, and rounding never takes it to the other side of 1. A crew
-  with a callback on a cause that it shared always has a ratio (up to a trillion callbacks).
+  has a ratio exactly when another crew has a rated visit for one of the causes that it's rated on (up
+  to a trillion callbacks).
 - Crews and chronic drains are ranked in the order that NOTES.md gives, ties included, and ranking
   loses no line. The better of two crews can still rank lower: see the ratio's limits above.
 

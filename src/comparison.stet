@@ -130,6 +130,7 @@ fn Totals.crew_line(self, crew_id: Int, name: Str) -> CrewLine {
   prove standing.weighted.actual.units == by_cause.sum(part => part.weight.units * part.actual)
   prove standing.weighted.expected.units
     == by_cause.sum(part => part.weight.units * part.expected.units)
+  prove standing.weighted.has_weight == by_cause.any(part => part.weight > 0)
 
   CrewLine {
     crew_id,
@@ -163,6 +164,7 @@ spec fn Totals.is_shown_by(self, line: CrewLine) -> Bool {
       line.ratio,
       line.by_cause.sum(part => part.weight.units * part.actual),
       line.by_cause.sum(part => part.weight.units * part.expected.units),
+      line.by_cause.any(part => part.weight > 0),
     )
 }
 

@@ -46,7 +46,7 @@ test "crews with the same ratio are ranked by most rated visits, and then the ol
       for date in ["2026-01-01", "2026-01-10"] { _ = new_visit(drain, crew, date) }
     }
 
-    // Silt has never come back, so no callbacks are expected of this crew.
+    // No other crew has faced silt, so this one has nobody to be compared with.
     _ = new_visit(new_drain("3 High Street"), spotless, "2026-01-01", "silt")
 
     report = owner().get("/reports/crews")

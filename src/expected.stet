@@ -35,7 +35,8 @@ pub type Hundredths = Decimal(2)
 pub type Millionths = Decimal(6)
 
 // Callbacks over all of a crew's causes, each times its weight. Nothing is rounded.
-pub data Weighted { actual: Hundredths, expected: Millionths } where actual >= 0 and expected >= 0
+pub data Weighted { actual: Hundredths, expected: Millionths, has_weight: Bool }
+  where actual >= 0 and expected >= 0
 
 pub data Standing { actual: Size, expected: Callbacks, weighted: Weighted } where expected >= 0
 
@@ -46,6 +47,8 @@ pub fn standing(caseloads: [Caseload]) -> Standing {
     == caseloads.sum(load => load.weight().units * load.own.called_back)
   claim result.weighted.expected.units
     == caseloads.sum(load => load.weight().units * load.expected().units)
+  claim result.weighted.has_weight == caseloads.any(load => load.weight() > 0)
+  claim result.weighted.has_weight or result.weighted.expected == 0
 
   // However hard its causes were, a crew that did no worse than the company on any of them isn't
   // shown as having more callbacks than expected.
@@ -68,28 +71,32 @@ pub fn standing(caseloads: [Caseload]) -> Standing {
     result.weighted.actual.units <= trillion * result.weighted.expected.units
   }
 
-  var total = Standing { actual: 0, expected: 0, weighted: Weighted { actual: 0, expected: 0 } }
+  nothing = Weighted { actual: 0, expected: 0, has_weight: false }
+  var total = Standing { actual: 0, expected: 0, weighted: nothing }
   for load in caseloads {
     (weight, expected) = (load.weight(), load.expected())
     total.actual += load.own.called_back
     total.expected += expected
     total.weighted.actual += Hundredths.units(weight.units * load.own.called_back)
     total.weighted.expected += Millionths.units(weight.units * expected.units)
+    if weight > 0 { total.weighted.has_weight = true }
   }
 
   total
 }
 
-// Under 1 is better than the company. It's none if no callbacks were expected on any shared cause.
+// Under 1 is better than the company. It's none if the crew shared no cause with another.
 pub fn Standing.ratio(self) -> Ratio? {
   spec actual = @weighted.actual.units
   spec expected = @weighted.expected.units
-  claim is_ratio(result, actual, expected)
+  claim is_ratio(result, actual, expected, @weighted.has_weight)
 
   // Rounding never puts a crew on the wrong side of 1.
   claim if result is some(ratio) and actual * 10_000 <= expected { 0 <= ratio <= 1 }
   claim if result is some(ratio) and expected <= actual * 10_000 { ratio >= 1 }
 
+  // If none of its shared causes came back for anyone, it did as well as the company.
+  if @weighted.expected == 0 and @weighted.has_weight { return 1.00 }
   Ratio.from_ratio(@weighted.actual.units * 10_000, @weighted.expected.units, :half_even)
 }
 
@@ -117,9 +124,11 @@ pub proof fn no_worse_is_never_over_one(caseloads: [Caseload]) {
 
 // A crew with no ratio is listed last. That only happens if it has nobody to be compared with.
 pub proof fn shared_work_always_has_a_ratio(caseloads: [Caseload]) {
-  require caseloads.sum(load => load.own.called_back) <= trillion
-  claim (standing(caseloads).ratio() is not none)
-    == caseloads.any(load => rated(load.own) < rated(load.company))
+  claim if standing(caseloads) returns whole
+      and whole.actual <= trillion
+      and whole.ratio() returns ratio {
+    (ratio is not none) == caseloads.any(load => rated(load.own) < rated(load.company))
+  }
 }
 
 // ## The rules in README.md's words
@@ -142,8 +151,12 @@ const trillion = 1_000_000_000_000
 
 // It's `actual` hundredths over `expected` millionths, to the nearest 0.01. That might not fit in
 // its type, but `standing` shows that it would take over a trillion callbacks.
-pub spec fn is_ratio(ratio: Ratio?, actual: Int, expected: Int) -> Bool {
-  shown = ratio else return expected == 0 or actual > trillion * expected
+pub spec fn is_ratio(ratio: Ratio?, actual: Int, expected: Int, has_weight: Bool) -> Bool {
+  if expected == 0 {
+    return if has_weight { ratio == 1.00 } else { ratio is none }
+  }
+
+  shown = ratio else return actual > trillion * expected
   expected > 0 and -expected <= 2 * (shown.units * expected - actual * 1_000_000) <= expected
 }
 

@@ -26,10 +26,12 @@ test "one visit by another crew gives a cause some weight" {
   expect caseload(:roots, (0, 1), (9_999_999, 1)).weight() == 1.00
 }
 
-test "there's no ratio if no callback was expected" {
+test "if no callback was expected, the ratio is 1 if a cause was shared, and otherwise none" {
   expect standing([]).ratio() is none
-  expect standing([caseload(:silt, (5, 0), (9, 0)), caseload(:wipes, (0, 0), (0, 0))]).ratio()
+  expect standing([caseload(:silt, (5, 0), (5, 0)), caseload(:wipes, (0, 0), (0, 0))]).ratio()
     is none
+  expect standing([caseload(:silt, (5, 0), (9, 0)), caseload(:wipes, (0, 0), (0, 0))]).ratio() == 1
+  expect standing([caseload(:silt, (5, 0), (9, 0)), caseload(:roots, (1, 7), (1, 7))]).ratio() == 1
 }
 
 test "a crew with a callback has a ratio, however rare callbacks are" {

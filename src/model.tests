@@ -147,15 +147,17 @@ pub fn Model.standings(self, crews: [Int], in_period: [Job]) -> List<Standing> {
       }
     })
 
+    ratio = nearest(
+      parts.sum(part => part.weight * part.actual) * 1_000_000,
+      parts.sum(part => part.weight * part.expected),
+    )
+
     Standing {
       crew,
       rated: own.size,
       actual: @count(own, "called_back"),
       expected: parts.sum(part => part.expected),
-      ratio: nearest(
-        parts.sum(part => part.weight * part.actual) * 1_000_000,
-        parts.sum(part => part.weight * part.expected),
-      ),
+      ratio: if ratio is none and parts.any(part => part.weight > 0) { 100 } else { ratio },
       parts,
     }
   })
