@@ -1,12 +1,7 @@
 # Notes
 
 ## Open questions about the spec
-- **May a crew record that a customer declined?** The ticket "Take the customer's answer with the
-  visit" lets a visit be sent as `declined`, and doesn't say by whom. Rule 6 says that a crew can't,
-  and the ticket doesn't lift it. A refusal excuses the visit and the callbacks that follow, so a crew
-  could take its own failed fixes out of the rates. For now a crew can send `accepted`, but its
-  `declined` gets 400. So a refusal on the doorstep still has to go through the office, and the
-  advice is `awaiting` until it does.
+None.
 
 ## Rules that must always hold
 1. A callback is charged to exactly one visit: the latest earlier one on that drain, whatever order
@@ -50,6 +45,8 @@ each visit's `called_at` beside its `visited_at`, and it can record or correct t
   report for a past period.
 - A call that's still open keeps no fix out of the rates. The fix shows as `lasted` once its guarantee
   ends, though the customer rang in time.
+- A refusal on the doorstep has to go through the office, and the advice is `awaiting` until it does.
+  A crew's `accepted` is taken on trust.
 - A late entry needs no approval, and the service doesn't store when or by whom a visit was entered.
 - A visit whose call came before another crew's fix isn't charged to an earlier visit either, even its
   own crew's. If it comes after that fix's guarantee, it begins a new episode.

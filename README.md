@@ -217,6 +217,7 @@ Only tested:
   list's threshold, default period and pages.
 - **Advice:** the whole list, and its statuses.
 - **Input:** which names count as the same, and refusing unknown parameters and times before 2000.
+- **Addresses:** what a search lists, and that an upgrade keeps duplicates and lets no more in.
 
 The tests:
 - compare verdicts, episodes, advice and all three reports with a plain model, as visits are entered
@@ -226,6 +227,7 @@ The tests:
   except by way of its own excuse
 - try each report and paged list with the others' parameters, each kind of correction to advice and
   decisions, and each way of entering a time
+- upgrade a database that has many spellings of each address, and then search and correct them
 - race writers, and revoke tokens while their requests are arriving
 - check the reports and the advice on 100,000 visits against separate code, and ask for six reports
   at once on 500,000
