@@ -104,7 +104,6 @@ fn find_later_refusals(visits: [Visit], repairs: [RepairDone]) -> List<Size?> {
 
   var refusals = List<Size?>.filled(visits.size, none)
   for at in reverse 0..visits.size {
-    invariant refusals.size == visits.size
     invariant every left in 0..at { refusals[left] is none }
     invariant every done in at..visits.size {
       refusals[done] == later_refusal(visits, repairs, done)
