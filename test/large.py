@@ -62,8 +62,8 @@ def check_reports():
           select *, (goes_on and not is_same_blockage)::int as failed,
             coalesce(lag(goes_on) over by_drain and lag(cause) over by_drain = cause, false)
               as is_same_trouble,
-            count(*) filter (where not goes_on) over (by_drain rows unbounded preceding exclude current row)
-              as episode
+            count(*) filter (where not goes_on)
+              over (by_drain rows between unbounded preceding and 1 preceding) as episode
           from judged window by_drain as (partition by drain_id order by visited_at)),
         runs as (
           select *, max(visited_at) filter (where not is_same_trouble) over so_far as began_at,
