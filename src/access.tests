@@ -92,9 +92,9 @@ test "a crew that's excused can't see the rest of the declined visit, or the dra
   set_time_limit(5m)
   two_worlds.run(with_server, worlds => {
     (moles, drain) = (new_crew_member(new_crew("Moles")), new_drain("12 Mill Lane"))
-    declined = scenes.new_visit(drain, new_crew("Owls"), "2027-01-01")
+    refusal = scenes.Work { advice: "relining", decision: "declined" }
+    declined = scenes.new_visit(drain, new_crew("Owls"), "2027-01-01", refusal)
     path = "/visits/{declined}"
-    _ = owner().patch(path, `{"advised_repair":"relining","repair_decision":"declined"}`)
     own = scenes.new_visit(drain, 1, "2027-01-05")
     expect moles.get("/visits/{own}").int_at("verdict.excused_by") == declined
     _ = worlds.secretly_either(

@@ -1,20 +1,10 @@
 import keys
 import server/scenarios { anonymous }
-import ./scenes { new_crew, new_drain, new_repair, new_visit, outcome, owner, with_server }
+import ./scenes {
+  new_drain, new_repair, new_visit, outcome, owner, relining_advised, roots, with_crews_and_drain,
+}
 
 with scenarios, Keys, keys.KeyChecks = scenes.test_keys()
-
-fn with_drain(scene: fn()) {
-  with_server(() => {
-    _ = (new_crew("Moles"), new_drain("12 Mill Lane"))
-    scene()
-  })
-}
-
-fn advise_relining(date: Str) -> Int {
-  path = "/visits/{new_visit(1, 1, date, "roots")}"
-  owner().patch(path, `{"advised_repair":"relining"}`).int_at("id")
-}
 
 fn decide(id: Int, decision: Str) {
   body = json.object().put("repair_decision", decision).finish()
@@ -27,8 +17,8 @@ fn listed(query: Str = "") -> List<(Int, Status, Int?)> {
 }
 
 test "advice is followed to its repair, which isn't a callback, though a later return is" {
-  with_drain(() => {
-    fix = advise_relining("2026-06-01")
+  with_crews_and_drain(() => {
+    fix = new_visit(1, 1, "2026-06-01", relining_advised)
     expect owner().get("/advice").json_at("items.0")
       == `{"visit_id":1,"drain_id":1,"address":"12 Mill Lane","drain_label":"Main run","crew_id":1,`
         + `"visited_at":"2026-06-01T02:00:00.000Z","advised_repair":"relining",`
@@ -40,7 +30,7 @@ test "advice is followed to its repair, which isn't a callback, though a later r
     expect listed() == [(fix, :done, relining)] and outcome(fix) == "lasted"
     expect owner().get("/reports/rates").int_at("overall.visits") == 1
 
-    repeat = new_visit(1, 1, "2026-06-20", "roots")
+    repeat = new_visit(1, 1, "2026-06-20", roots)
     expect owner().get("/visits/{repeat}").int_at("verdict.callback_of") == fix
     expect listed() == [(fix, :done, relining)] and outcome(fix) == "called_back"
     for id in [fix, repeat] {
@@ -50,8 +40,8 @@ test "advice is followed to its repair, which isn't a callback, though a later r
 }
 
 test "declined advice is only done by that repair, on that drain, after the visit" {
-  with_drain(() => {
-    fix = advise_relining("2026-06-01")
+  with_crews_and_drain(() => {
+    fix = new_visit(1, 1, "2026-06-01", relining_advised)
     decide(fix, "declined")
     _ = (new_repair(1, "2026-05-31"), new_repair(1, "2026-06-05", "descaling"))
     _ = new_repair(new_drain("14 Mill Lane"), "2026-06-05")
@@ -65,10 +55,10 @@ test "declined advice is only done by that repair, on that drain, after the visi
 }
 
 test "advice is superseded and done by time, and listed by entry" {
-  with_drain(() => {
-    march = advise_relining("2026-03-01")
-    september = advise_relining("2026-09-01")
-    june = advise_relining("2026-06-01")
+  with_crews_and_drain(() => {
+    march = new_visit(1, 1, "2026-03-01", relining_advised)
+    september = new_visit(1, 1, "2026-09-01", relining_advised)
+    june = new_visit(1, 1, "2026-06-01", relining_advised)
     latest: (Int, Status, Int?) = (september, :awaiting, none)
     expect listed() == [(june, :superseded, none), latest, (march, :superseded, none)]
     decide(march, "accepted")
@@ -87,7 +77,7 @@ test "advice is superseded and done by time, and listed by entry" {
 }
 
 test "advice is for the office alone, and an unknown status or filter is refused" {
-  with_drain(() => {
+  with_crews_and_drain(() => {
     dispatcher = scenes.new_dispatcher()
     expect dispatcher.get("/advice").status() == 200
     for (query, field) in [("status=open", "status"), ("crew=1", "crew")] {

@@ -1,6 +1,6 @@
 import keys
 import server/scenarios
-import ./scenes { new_crew, new_dispatcher, new_drain, new_visit, owner, with_server }
+import ./scenes { Work, new_crew, new_dispatcher, new_drain, new_visit, owner, roots, with_server }
 
 with scenarios, Keys, keys.KeyChecks = scenes.test_keys()
 
@@ -11,7 +11,7 @@ test "crews are ranked by actual against expected callbacks, and not by their pl
     // Roots come back 2 times in 3, and only one crew is sent to them.
     mill = new_drain("12 Mill Lane")
     for date in ["2026-01-01", "2026-01-10", "2026-01-20"] {
-      _ = new_visit(mill, hard, date, "roots")
+      _ = new_visit(mill, hard, date, roots)
     }
 
     // Grease comes back 1 time in 4. The last visit is still in guarantee.
@@ -47,7 +47,7 @@ test "crews with the same ratio are ranked by most rated visits, and then the ol
     }
 
     // No other crew has faced silt, so this one has nobody to be compared with.
-    _ = new_visit(new_drain("3 High Street"), spotless, "2026-01-01", "silt")
+    _ = new_visit(new_drain("3 High Street"), spotless, "2026-01-01", Work { cause: "silt" })
 
     report = owner().get("/reports/crews")
     expect List.filled_by(5, at => report.int_at("crews.{at}.crew_id"))
@@ -72,7 +72,7 @@ fn add_three_crews(worsts_cause: Str) {
     ("Worst", worsts_cause, ["01-10", "01-11", "01-12", "01-13"]),
   ] {
     (crew, drain) = (new_crew(name), new_drain("{name} Lane"))
-    for date in dates { _ = new_visit(drain, crew, "2026-{date}", cause) }
+    for date in dates { _ = new_visit(drain, crew, "2026-{date}", Work { cause }) }
   }
 }
 
@@ -96,7 +96,7 @@ test "a crew keeps its place when it takes all of a hard cause, which counts onc
     expect weights() == ["1.3334 x 0.67", "1.3334 x 0.67", "1.3334 x 0.67"]
 
     drain = new_drain("3 High Street")
-    for at in 0..8 { _ = new_visit(drain, 1, "2026-01-1{at}", "roots") }
+    for at in 0..8 { _ = new_visit(drain, 1, "2026-01-1{at}", roots) }
     expect ranking() == ["Best 0.00", "Next 0.75", "Worst 2.25"]
     expect weights()[0] == "1.3334 x 0.67, 7.0000 x 0.00"
     expect owner()
@@ -104,7 +104,7 @@ test "a crew keeps its place when it takes all of a hard cause, which counts onc
       .json_at("crews.0")
       .contains(`"rated":12,"actual":7,"expected":8.3334`)
 
-    _ = new_visit(new_drain("4 High Street"), 2, "2026-02-01", "roots")
+    _ = new_visit(new_drain("4 High Street"), 2, "2026-02-01", roots)
     expect ranking() == ["Next 0.42", "Best 0.51", "Worst 2.25"]
     expect weights()
       == ["1.3334 x 0.67, 0.7778 x 0.89", "1.3334 x 0.67, 6.2223 x 0.12", "1.3334 x 0.67"]
@@ -128,10 +128,10 @@ test "a crew with no callbacks, on a cause that never came back, did as well as 
     for crew in [2, 3] {
       _ = new_visit(new_drain("{crew} Mill Lane"), crew, "2026-01-10")
       rooted = new_drain("{crew} High Street")
-      for date in ["2026-01-10", "2026-01-11"] { _ = new_visit(rooted, crew, date, "roots") }
+      for date in ["2026-01-10", "2026-01-11"] { _ = new_visit(rooted, crew, date, roots) }
     }
 
-    _ = new_visit(new_drain("4 Mill Lane"), 4, "2026-01-10", "scale")
+    _ = new_visit(new_drain("4 Mill Lane"), 4, "2026-01-10", Work { cause: "scale" })
     expect ranking() == ["Crew 1 1.00", "Crew 2 1.00", "Crew 3 1.00", "Crew 4 null", "Crew 5 null"]
     expect owner().get("/reports/crews").json_at("crews.0.by_cause")
       == `[{"cause":"grease","rated":4,"actual":0,"expected":0.0000,"weight":0.34}]`

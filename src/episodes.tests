@@ -1,9 +1,10 @@
 import json
 import keys
 import tasks
-import server/scenarios { Reply, day, kill, start, wait }
+import server/scenarios { day, kill, start, wait }
 import ./scenes {
-  new_crew, new_crew_member, new_drain, new_repair, new_visit, outcome, owner, with_server,
+  new_crew, new_crew_member, new_drain, new_repair, new_visit, outcome, owner, relining_advised,
+  relining_declined, roots, send_visit, with_crews_and_drain, with_server,
 }
 
 with scenarios, Keys, keys.KeyChecks = scenes.test_keys()
@@ -90,12 +91,9 @@ test "a visit keeps the guarantee that it was given, which runs out as time pass
 
 // Visits 1 to 5 are all for roots, and the Owls make 2 and 4. Only the first advises anything.
 fn add_refusal() {
-  (crews, drain) = ([new_crew("Moles"), new_crew("Owls")], new_drain("12 Mill Lane"))
   for at, date in ["06-01", "06-10", "07-05", "07-20", "10-01"] {
-    _ = new_visit(drain, crews[at % 2], "2026-{date}", "roots")
+    _ = new_visit(1, 1 + at % 2, "2026-{date}", if at == 0 { relining_declined } else { roots })
   }
-
-  _ = owner().patch("/visits/1", `{"advised_repair":"relining","repair_decision":"declined"}`)
 }
 
 // Returns each visit's outcome, with its `excused_by` unless that's null.
@@ -119,7 +117,7 @@ fn chronic_line(query: Str = "") -> Text {
 }
 
 test "a refusal excuses every crew's callbacks until the episode ends" {
-  with_server(() => {
+  with_crews_and_drain(() => {
     add_refusal()
     expect judged() == all_excused
     expect owner().get("/reports/rates").json_at("overall")
@@ -134,7 +132,7 @@ test "a refusal excuses every crew's callbacks until the episode ends" {
 }
 
 test "a refusal stands until its repair is made, and again if that repair is removed" {
-  with_server(() => {
+  with_crews_and_drain(() => {
     add_refusal()
     _ = (new_repair(1, "2026-05-31"), new_repair(1, "2026-06-05", "descaling"))
     _ = new_repair(new_drain("14 Mill Lane"), "2026-06-05")
@@ -165,7 +163,7 @@ test "a callback's own cause, advice or decision can end a refusal, or begin ano
     (`{"cause":"wipes"}`, only_first),
   )
 
-  with_server(() => {
+  with_crews_and_drain(() => {
     add_refusal()
     expect owner().patch("/visits/2", correction).status() == 200
     expect judged() == expected
@@ -191,32 +189,10 @@ test "a refusal, a repair and callbacks that are entered at once are judged by t
 
 // ## A refusal that comes later
 
-// Records a call and its visit for roots, both at 02:00 on that day of 2026.
-fn add_visit(crew: Int, on: Str, advice: Str = `{}`) {
-  id = add_visit_at(crew, "{on}T02:00", "{on}T02:00").int_at("id")
-  expect owner().patch("/visits/{id}", advice).status() == 200
-}
-
-fn add_visit_at(crew: Int, called: Str, visited: Str) -> Reply {
-  call = scenes.new_call(1, crew, "2026-{called}:00Z")
-  body = json.object().put("visited_at", "2026-{visited}:00Z").put("cause", "roots")
-  owner().post("/calls/{call}/visit", body.put("method", "rodding").finish())
-}
-
-fn with_two_crews(scene: fn()) {
-  with_server(() => {
-    _ = (new_crew("Moles"), new_crew("Owls"), new_drain("12 Mill Lane"))
-    scene()
-  })
-}
-
-const advised: Str = `{"advised_repair":"relining"}`
-const declined: Str = `{"advised_repair":"relining","repair_decision":"declined"}`
-
 test "a refusal that's recorded on the callback excuses the crew that first gave the advice" {
-  with_two_crews(() => {
-    add_visit(1, "06-01", advised)
-    add_visit(2, "06-10", advised)
+  with_crews_and_drain(() => {
+    _ = send_visit(1, 1, "2026-06-01T02:00:00Z", relining_advised)
+    _ = send_visit(1, 2, "2026-06-10T02:00:00Z", relining_advised)
     expect judged(2) == "called_back, lasted"
 
     _ = owner().patch("/visits/2", `{"repair_decision":"declined"}`)
@@ -235,10 +211,10 @@ test "a refusal that's recorded on the callback excuses the crew that first gave
 }
 
 // Visit 1's advice has no answer until visit 3, and visit 2 advises nothing.
-fn add_late_refusal(refused_on: Str = "06-20") {
-  add_visit(1, "06-01", advised)
-  add_visit(2, "06-10")
-  add_visit(1, refused_on, declined)
+fn add_late_refusal(refused_on: Str = "2026-06-20") {
+  _ = send_visit(1, 1, "2026-06-01T02:00:00Z", relining_advised)
+  _ = send_visit(1, 2, "2026-06-10T02:00:00Z", roots)
+  _ = send_visit(1, 1, "{refused_on}T02:00:00Z", relining_declined)
 }
 
 const only_the_last: Str = "called_back, called_back, excused 3"
@@ -251,7 +227,7 @@ test "advice is excused by the next decision on its repair, and passes that excu
     (2, `{"cause":"wipes"}`, "excused 3, called_back, excused 3"),
   )
 
-  with_two_crews(() => {
+  with_crews_and_drain(() => {
     add_late_refusal()
     expect owner().patch("/visits/{id}", correction).status() == 200
     expect judged(3) == expected
@@ -259,7 +235,7 @@ test "advice is excused by the next decision on its repair, and passes that excu
 }
 
 test "a refusal doesn't reach back to advice that had been carried out" {
-  with_two_crews(() => {
+  with_crews_and_drain(() => {
     add_late_refusal()
     _ = new_repair(1, "2026-06-20")
     expect judged(3) == only_the_last
@@ -267,16 +243,16 @@ test "a refusal doesn't reach back to advice that had been carried out" {
 }
 
 test "a refusal doesn't reach back into an earlier episode" {
-  with_two_crews(() => {
-    add_late_refusal("08-01")
+  with_crews_and_drain(() => {
+    add_late_refusal("2026-08-01")
     expect judged(3) == "called_back, lasted, excused 3"
   })
 }
 
 test "a refusal that already stands is named in place of a later one" {
-  with_two_crews(() => {
+  with_crews_and_drain(() => {
     add_late_refusal()
-    add_visit(2, "05-25", declined)
+    _ = send_visit(1, 2, "2026-05-25T02:00:00Z", relining_declined)
     expect judged(4) == "excused 4, excused 4, excused 3, excused 4"
   })
 }
@@ -302,36 +278,36 @@ fn episode_lines() -> List<(Int, Int, Int)> {
 }
 
 test "a crew that was called before another's fix shares its episode, and isn't its callback" {
-  with_two_crews(() => {
-    _ = add_visit_at(1, "06-01T01:00", "06-01T02:00")
-    _ = add_visit_at(2, "06-01T01:05", "06-01T02:10")
+  with_crews_and_drain(() => {
+    _ = send_visit(1, 1, "2026-06-01T02:00:00Z", roots, called_at: "2026-06-01T01:00:00Z")
+    _ = send_visit(1, 2, "2026-06-01T02:10:00Z", roots, called_at: "2026-06-01T01:05:00Z")
     expect judged(2) == "lasted, lasted" and links([1, 2]) == ["null null", "null null"]
     expect episode_lines() == [(1, 2, 0)]
 
-    add_visit(1, "06-10")
+    _ = send_visit(1, 1, "2026-06-10T02:00:00Z", roots)
     expect judged(3) == "lasted, called_back, lasted"
     expect links([1, 2, 3]) == ["null null", "null 3", "2 null"]
     expect episode_lines() == [(1, 3, 1)] and chronic_line() == "3 1 0 null null"
 
-    _ = owner().patch("/visits/1", declined)
+    _ = owner().patch("/visits/1", `{"advised_repair":"relining","repair_decision":"declined"}`)
     expect judged(3) == "excused 1, excused 1, excused 1"
   })
 }
 
 test "it's still a callback if the call came at the moment of the fix, or the crew is the same" {
-  (crew, called) = each((2, "06-01T02:00"), (1, "06-01T01:05"))
-  with_two_crews(() => {
-    _ = add_visit_at(1, "06-01T01:00", "06-01T02:00")
-    _ = add_visit_at(crew, called, "06-01T02:10")
+  (crew, called_at) = each((2, "2026-06-01T02:00:00Z"), (1, "2026-06-01T01:05:00Z"))
+  with_crews_and_drain(() => {
+    _ = send_visit(1, 1, "2026-06-01T02:00:00Z", roots, called_at: "2026-06-01T01:00:00Z")
+    _ = send_visit(1, crew, "2026-06-01T02:10:00Z", roots, called_at)
     expect judged(2) == "called_back, lasted" and links([1, 2]) == ["null 2", "1 null"]
   })
 }
 
 test "a crew that answers an old call after another crew's fix isn't charged to that crew" {
-  with_two_crews(() => {
-    add_visit(2, "06-10")
-    late = add_visit_at(1, "06-01T02:00", "06-11T02:00")
-    expect late.status() == 201 and late.json_at("verdict.callback_of") == "null"
+  with_crews_and_drain(() => {
+    _ = send_visit(1, 2, "2026-06-10T02:00:00Z", roots)
+    late = send_visit(1, 1, "2026-06-11T02:00:00Z", roots, called_at: "2026-06-01T02:00:00Z")
+    expect late.json_at("verdict.callback_of") == "null"
     expect judged(2) == "lasted, lasted"
   })
 }

@@ -99,7 +99,7 @@ fn call_at(time: Str) -> Text {
 }
 
 fn visit_at(time: Str) -> Text {
-  json.object().put("visited_at", time).put("cause", "silt").put("method", "jetting").finish()
+  scenes.visit_body(time, scenes.Work { cause: "silt", method: "jetting" })
 }
 
 // Calls 1 and 2 have visits, of which the second is a callback. Call 3 is open.

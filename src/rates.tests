@@ -1,6 +1,6 @@
 import keys
 import server/scenarios
-import ./scenes { new_crew, new_dispatcher, new_drain, new_visit, owner, with_server }
+import ./scenes { Work, new_crew, new_dispatcher, new_drain, new_visit, owner, roots, with_server }
 
 with scenarios, Keys, keys.KeyChecks = scenes.test_keys()
 
@@ -9,13 +9,12 @@ with scenarios, Keys, keys.KeyChecks = scenes.test_keys()
 fn add_visits() {
   (moles, owls, _) = (new_crew("Moles"), new_crew("Owls"), new_crew("Idle"))
   (mill, high) = (new_drain("12 Mill Lane"), new_drain("3 High Street"))
-  _ = new_visit(mill, moles, "2026-06-28", "roots", "rodding")
-  _ = new_visit(mill, owls, "2026-07-02", "roots", "root_cutting")
-  declined = new_visit(high, moles, "2026-08-01", "grease", "rodding")
-  _ = owner().patch("/visits/{declined}", `{"advised_repair":"other","repair_decision":"declined"}`)
+  _ = new_visit(mill, moles, "2026-06-28", roots)
+  _ = new_visit(mill, owls, "2026-07-02", Work { ..roots, method: "root_cutting" })
+  _ = new_visit(high, moles, "2026-08-01", Work { advice: "other", decision: "declined" })
   _ = scenes.new_repair(high, "2026-08-03", "other")  // So the Owls aren't excused too.
   for date in ["2026-08-05", "2027-02-20", "2027-02-25"] {
-    _ = new_visit(high, owls, date, "grease", "jetting")
+    _ = new_visit(high, owls, date, Work { method: "jetting" })
   }
 }
 

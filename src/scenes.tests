@@ -3,7 +3,7 @@
 import json
 import keys { FakeKeys }
 import server/db { Schema }
-import server/scenarios { TestClient, as_user }
+import server/scenarios { Reply, TestClient, as_user }
 import server/test_db
 import ./database
 import ./main
@@ -16,6 +16,14 @@ pub fn test_keys() -> FakeKeys {
 }
 
 pub fn with_server(scene: fn()) { test_db.run(main.main, database.Migrations.steps, scene) }
+
+// The Moles are crew 1 and the Owls are crew 2, and there's one drain.
+pub fn with_crews_and_drain(scene: fn()) {
+  with_server(() => {
+    _ = (new_crew("Moles"), new_crew("Owls"), new_drain("12 Mill Lane"))
+    scene()
+  })
+}
 
 pub fn with_token(name: Str, token: Str) -> TestClient {
   as_user(name).with_header("authorization", "Bearer {token}")
@@ -54,17 +62,49 @@ pub fn new_call(drain_id: Int, crew_id: Int, received_at: Str) -> Int {
   owner().post("/calls", body.put("received_at", received_at).finish()).int_at("id")
 }
 
-// Logs a call at 01:00 on that date and its visit an hour later, and returns the visit's id.
-pub fn new_visit(
-  drain_id: Int,
-  crew_id: Int,
-  date: Str,
+// What a crew found, did and advised, and what the customer said to that advice.
+pub data Work {
   cause: Str = "grease",
   method: Str = "rodding",
-) -> Int {
-  call_id = new_call(drain_id, crew_id, "{date}T01:00:00Z")
-  body = json.object().put("visited_at", "{date}T02:00:00Z").put("cause", cause)
-  owner().post("/calls/{call_id}/visit", body.put("method", method).finish()).int_at("id")
+  advice: Str? = none,
+  decision: Str? = none,
+}
+
+pub const roots: Work = Work { cause: "roots" }
+pub const relining_advised: Work = Work { ..roots, advice: "relining" }
+pub const relining_accepted: Work = Work { ..relining_advised, decision: "accepted" }
+pub const relining_declined: Work = Work { ..relining_advised, decision: "declined" }
+
+pub fn visit_body(visited_at: Str, work: Work = Work {}) -> Text {
+  json.object()
+    .put("visited_at", visited_at)
+    .put("cause", work.cause)
+    .put("method", work.method)
+    .put("advised_repair", work.advice)
+    .put("repair_decision", work.decision)
+    .finish()
+}
+
+// Logs a call, records its visit, and returns that reply. Unless it's told otherwise, the call is
+// at the same moment as the visit, and the owner sends both.
+pub fn send_visit(
+  drain_id: Int,
+  crew_id: Int,
+  visited_at: Str,
+  work: Work = Work {},
+  called_at: Str? = none,
+  by: TestClient? = none,
+) -> Reply {
+  call_id = new_call(drain_id, crew_id, called_at else visited_at)
+  reply = (by else owner()).post("/calls/{call_id}/visit", visit_body(visited_at, work))
+  expect reply.status() == 201
+  reply
+}
+
+// The usual case: a call at 01:00 on that date, and its visit an hour later.
+// It returns the visit's id.
+pub fn new_visit(drain_id: Int, crew_id: Int, date: Str, work: Work = Work {}) -> Int {
+  send_visit(drain_id, crew_id, "{date}T02:00:00Z", work, "{date}T01:00:00Z").int_at("id")
 }
 
 // Records a repair at 02:00 on that date, and returns its id.

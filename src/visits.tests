@@ -1,15 +1,14 @@
 import keys
 import tasks
-import server/scenarios { Reply, TestClient }
-import ./scenes { new_call, new_crew, new_crew_member, new_drain, outcome, owner, with_server }
+import server/scenarios { Reply }
+import ./scenes {
+  new_call, new_crew, new_crew_member, new_drain, new_visit, outcome, owner, relining_accepted,
+  relining_declined, roots, send_visit, visit_body, with_crews_and_drain, with_server,
+}
 
 with scenarios, Keys, keys.KeyChecks = scenes.test_keys()
 
 const rodded: Str = `{"cause":"grease","method":"rodding"}`
-
-fn rodded_at(time: Str) -> Text {
-  json.object().put("visited_at", time).put("cause", "grease").put("method", "rodding").finish()
-}
 
 fn correct(body: Str) -> Reply { owner().patch("/visits/1", body) }
 
@@ -38,15 +37,15 @@ test "a visit needs a crew, a known cause, and a time of its own between the cal
     (crew_id, drain_id) = (new_crew("Moles"), new_drain("12 Mill Lane"))
     for _ in 0..2 { _ = new_call(drain_id, crew_id, "2027-02-01T01:00:00Z") }
     for body in [
-      rodded_at("2027-02-01T00:59:59Z"),
-      rodded_at("2027-03-02T00:00:00Z"),
+      visit_body("2027-02-01T00:59:59Z"),
+      visit_body("2027-03-02T00:00:00Z"),
       `{"cause":"gremlins","method":"rodding"}`,
     ] {
       expect owner().post("/calls/1/visit", body).status() == 400
     }
 
-    expect owner().post("/calls/1/visit", rodded_at("2027-02-01T01:00:00Z")).status() == 201
-    expect owner().post("/calls/2/visit", rodded_at("2027-02-01T02:00:00+01:00")).status() == 409
+    expect owner().post("/calls/1/visit", visit_body("2027-02-01T01:00:00Z")).status() == 201
+    expect owner().post("/calls/2/visit", visit_body("2027-02-01T02:00:00+01:00")).status() == 409
 
     _ = owner().patch("/calls/2", `{"crew_id":null}`)
     expect owner().post("/calls/2/visit", rodded).text_at("code") == "unassigned"
@@ -71,7 +70,7 @@ test "when two people record one call at once, it gets one visit" {
     clients = [new_crew_member(new_crew("Moles")), owner()]
     _ = new_call(new_drain("12 Mill Lane"), 1, "2027-02-01T01:00:00Z")
     statuses = tasks.map_index(2, i => {
-      clients[i].post("/calls/1/visit", rodded_at("2027-02-01T0{i + 2}:00:00Z")).status()
+      clients[i].post("/calls/1/visit", visit_body("2027-02-01T0{i + 2}:00:00Z")).status()
     })
 
     expect statuses.sorted() == [201, 409] and owner().get("/visits").int_at("items.size") == 1
@@ -110,26 +109,6 @@ test "only the office says that a customer declined, and only if a repair was ad
   })
 }
 
-// Logs a call to drain 1 for crew 1, and sends its visit at that same time. The advice and the
-// decision are JSON.
-fn send_visit(by: TestClient, date: Str, advice: Str = "null", decision: Str = "null") -> Reply {
-  time = "{date}T02:00:00Z"
-  by.post(
-    "/calls/{new_call(1, 1, time)}/visit",
-    """
-      \{"visited_at":"{time}","cause":"roots","method":"jetting",
-        "advised_repair":{advice},"repair_decision":{decision}}
-      """,
-  )
-}
-
-fn with_drain(scene: fn()) {
-  with_server(() => {
-    _ = (new_crew("Moles"), new_drain("12 Mill Lane"))
-    scene()
-  })
-}
-
 fn advice_list(query: Str = "") -> List<(Int, Text)> {
   page = owner().get("/advice?{query}")
   List.filled_by(page.int_at("items.size"), at => {
@@ -138,9 +117,9 @@ fn advice_list(query: Str = "") -> List<(Int, Text)> {
 }
 
 test "a crew records with its visit that the customer accepted" {
-  with_drain(() => {
-    sent = send_visit(new_crew_member(1), "2026-06-01", `"relining"`, `"accepted"`)
-    expect sent.status() == 201 and sent.text_at("repair_decision") == "accepted"
+  with_crews_and_drain(() => {
+    sent = send_visit(1, 1, "2026-06-01T02:00:00Z", relining_accepted, by: new_crew_member(1))
+    expect sent.text_at("repair_decision") == "accepted"
     expect sent.text_at("verdict.outcome") == "lasted"
     expect sent.json_at("verdict.excused_by") == "null"
     expect advice_list("status=accepted") == [(sent.int_at("id"), "accepted")]
@@ -149,14 +128,14 @@ test "a crew records with its visit that the customer accepted" {
 }
 
 test "a late entry that's sent as declined excuses its callback, until that's cleared" {
-  with_drain(() => {
+  with_crews_and_drain(() => {
     dispatcher = scenes.new_dispatcher()
-    repeat = send_visit(dispatcher, "2026-06-10").int_at("id")
+    repeat = send_visit(1, 1, "2026-06-10T02:00:00Z", roots, by: dispatcher).int_at("id")
     expect outcome(repeat) == "lasted"
 
-    sent = send_visit(dispatcher, "2026-06-01", `"relining"`, `"declined"`)
+    sent = send_visit(1, 1, "2026-06-01T02:00:00Z", relining_declined, by: dispatcher)
     fix = sent.int_at("id")
-    expect sent.status() == 201 and sent.text_at("verdict.outcome") == "excused"
+    expect sent.text_at("verdict.outcome") == "excused"
     expect sent.int_at("verdict.excused_by") == fix
     expect sent.int_at("verdict.called_back_by") == repeat
     expect outcome(repeat) == "excused"
@@ -177,17 +156,17 @@ test "a late entry that's sent as declined excuses its callback, until that's cl
 }
 
 test "a visit that's sent as accepted ends an earlier refusal, and supersedes its advice" {
-  with_drain(() => {
-    declined = send_visit(owner(), "2026-06-01", `"relining"`, `"declined"`).int_at("id")
-    accepted = send_visit(owner(), "2026-06-10", `"relining"`, `"accepted"`).int_at("id")
-    last = send_visit(owner(), "2026-06-20").int_at("id")
+  with_crews_and_drain(() => {
+    declined = send_visit(1, 1, "2026-06-01T02:00:00Z", relining_declined).int_at("id")
+    accepted = send_visit(1, 1, "2026-06-10T02:00:00Z", relining_accepted).int_at("id")
+    last = send_visit(1, 1, "2026-06-20T02:00:00Z", roots).int_at("id")
     expect [declined, accepted, last].map(id => outcome(id)) == ["excused", "called_back", "lasted"]
     expect advice_list() == [(accepted, "accepted"), (declined, "superseded")]
   })
 }
 
 test "a visit whose decision can't be taken isn't recorded, and its call stays open" {
-  with_drain(() => {
+  with_crews_and_drain(() => {
     (moles, dispatcher) = (new_crew_member(1), scenes.new_dispatcher())
     _ = new_call(1, 1, "2026-06-01T02:00:00Z")
     work = `"visited_at":"2026-06-01T02:00:00Z","cause":"roots","method":"jetting"`
@@ -216,7 +195,7 @@ test "a visit whose decision can't be taken isn't recorded, and its call stays o
 }
 
 test "when a crew and the office record one call at once, the decision goes with its own visit" {
-  with_drain(() => {
+  with_crews_and_drain(() => {
     _ = new_call(1, 1, "2027-02-01T01:00:00Z")
     senders = [
       (new_crew_member(1), Advice { advised_repair: :descaling, repair_decision: :accepted }),
@@ -241,7 +220,7 @@ test "when a crew and the office record one call at once, the decision goes with
 test "new advice doesn't inherit the customer's answer to the old" {
   with_server(() => {
     (crew, drain) = (new_crew("Moles"), new_drain("12 Mill Lane"))
-    for date in ["2026-06-01", "2026-06-10"] { _ = scenes.new_visit(drain, crew, date) }
+    for date in ["2026-06-01", "2026-06-10"] { _ = new_visit(drain, crew, date) }
     declined = correct(`{"advised_repair":"excavation","repair_decision":"declined"}`)
 
     refused = correct(`{"advised_repair":"descaling","notes":"x"}`)
@@ -303,7 +282,7 @@ test "after any correction, a decision is only on the repair that the office gav
   }
 
   with_server(() => {
-    _ = scenes.new_visit(new_drain("12 Mill Lane"), new_crew("Moles"), "2026-06-01")
+    _ = new_visit(new_drain("12 Mill Lane"), new_crew("Moles"), "2026-06-01")
     for advised_repair in repairs {
       for repair_decision in decisions {
         if advised_repair is none and repair_decision is not none { continue }
@@ -317,7 +296,7 @@ test "after any correction, a decision is only on the repair that the office gav
 
 test "advice that's changed just as the old advice is declined doesn't take that decision" {
   with_server(() => {
-    _ = scenes.new_visit(new_drain("12 Mill Lane"), new_crew("Moles"), "2026-06-01")
+    _ = new_visit(new_drain("12 Mill Lane"), new_crew("Moles"), "2026-06-01")
     bodies = [
       `{"advised_repair":"excavation","repair_decision":"declined"}`,
       `{"advised_repair":"descaling"}`,
@@ -338,8 +317,8 @@ test "the office corrects a visit, or removes it and so reopens its call" {
     _ = moles.post("/calls/1/visit", rodded)
     expect owner().patch("/visits/1", `{"cause":"silt"}`).text_at("cause") == "silt"
     for body in [
-      rodded_at("2027-01-01T00:00:00Z"),
-      rodded_at("2028-01-01T00:00:00Z"),
+      visit_body("2027-01-01T00:00:00Z"),
+      visit_body("2028-01-01T00:00:00Z"),
       `{"crew_id":1}`,
       `{"guarantee_days":1}`,
     ] {
@@ -359,10 +338,10 @@ test "a crew's own date for a late entry hides its callback, until the office co
     (moles, owls_id) = (new_crew_member(new_crew("Moles")), new_crew("Owls"))
     drain = new_drain("12 Mill Lane")
     open_call = new_call(drain, 1, "2026-11-21T01:00:00Z")
-    owls_visit = scenes.new_visit(drain, owls_id, "2026-11-26")
+    owls_visit = new_visit(drain, owls_id, "2026-11-26")
     expect outcome(owls_visit) == "lasted"
 
-    late = moles.post("/calls/{open_call}/visit", rodded_at("2026-11-27T02:00:00Z")).int_at("id")
+    late = moles.post("/calls/{open_call}/visit", visit_body("2026-11-27T02:00:00Z")).int_at("id")
     expect outcome(late) == "lasted" and outcome(owls_visit) == "lasted"
 
     // The office can see that it's dated six days after its call.
@@ -378,14 +357,14 @@ test "a crew's own date for a late entry hides its callback, until the office co
 test "a crew doesn't escape a callback just by dating its return after the guarantee" {
   with_server(() => {
     (moles, drain) = (new_crew_member(new_crew("Moles")), new_drain("12 Mill Lane"))
-    fix = scenes.new_visit(drain, 1, "2026-11-01")
+    fix = new_visit(drain, 1, "2026-11-01")
     call_id = new_call(drain, 1, "2026-11-21T01:00:00Z")
 
     // It does escape for as long as it records nothing, but the office sees the open call.
     expect outcome(fix) == "lasted"
     expect owner().get("/calls?is_open=true").int_at("items.0.id") == call_id
 
-    expect moles.post("/calls/{call_id}/visit", rodded_at("2027-02-01T02:00:00Z")).status() == 201
+    expect moles.post("/calls/{call_id}/visit", visit_body("2027-02-01T02:00:00Z")).status() == 201
     expect outcome(fix) == "called_back"
   })
 }
