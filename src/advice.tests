@@ -1,7 +1,8 @@
 import keys
 import server/scenarios { anonymous }
 import ./scenes {
-  new_drain, new_repair, new_visit, outcome, owner, relining_advised, roots, with_crews_and_drain,
+  advice_list, new_drain, new_repair, new_visit, outcome, owner, relining_advised, roots,
+  with_crews_and_drain,
 }
 
 with scenarios, Keys, keys.KeyChecks = scenes.test_keys()
@@ -9,11 +10,6 @@ with scenarios, Keys, keys.KeyChecks = scenes.test_keys()
 fn decide(id: Int, decision: Str) {
   body = json.object().put("repair_decision", decision).finish()
   expect owner().patch("/visits/{id}", body).status() == 200
-}
-
-fn listed(query: Str = "") -> List<(Int, Status, Int?)> {
-  json.decode<List<Advice>>(owner().get("/advice?{query}").json_at("items"))
-    .map(item => (item.visit_id, item.status, item.repair_id))
 }
 
 test "advice is followed to its repair, which isn't a callback, though a later return is" {
@@ -24,15 +20,15 @@ test "advice is followed to its repair, which isn't a callback, though a later r
         + `"visited_at":"2026-06-01T02:00:00.000Z","advised_repair":"relining",`
         + `"status":"awaiting","repair_id":null}`
     decide(fix, "accepted")
-    expect listed() == [(fix, :accepted, none)]
+    expect advice_list() == [(fix, "accepted", none)]
 
     relining = new_repair(1, "2026-06-10")
-    expect listed() == [(fix, :done, relining)] and outcome(fix) == "lasted"
+    expect advice_list() == [(fix, "done", relining)] and outcome(fix) == "lasted"
     expect owner().get("/reports/rates").int_at("overall.visits") == 1
 
     repeat = new_visit(1, 1, "2026-06-20", roots)
     expect owner().get("/visits/{repeat}").int_at("verdict.callback_of") == fix
-    expect listed() == [(fix, :done, relining)] and outcome(fix) == "called_back"
+    expect advice_list() == [(fix, "done", relining)] and outcome(fix) == "called_back"
     for id in [fix, repeat] {
       expect owner().get("/visits/{id}").json_at("verdict.excused_by") == "null"
     }
@@ -45,12 +41,12 @@ test "declined advice is only done by that repair, on that drain, after the visi
     decide(fix, "declined")
     _ = (new_repair(1, "2026-05-31"), new_repair(1, "2026-06-05", "descaling"))
     _ = new_repair(new_drain("14 Mill Lane"), "2026-06-05")
-    expect listed() == [(fix, :declined, none)]
+    expect advice_list() == [(fix, "declined", none)]
 
     relining = new_repair(1, "2026-07-05")
-    expect listed() == [(fix, :done, relining)]
+    expect advice_list() == [(fix, "done", relining)]
     _ = owner().delete("/repairs/{relining}")
-    expect listed() == [(fix, :declined, none)]
+    expect advice_list() == [(fix, "declined", none)]
   })
 }
 
@@ -59,20 +55,20 @@ test "advice is superseded and done by time, and listed by entry" {
     march = new_visit(1, 1, "2026-03-01", relining_advised)
     september = new_visit(1, 1, "2026-09-01", relining_advised)
     june = new_visit(1, 1, "2026-06-01", relining_advised)
-    latest: (Int, Status, Int?) = (september, :awaiting, none)
-    expect listed() == [(june, :superseded, none), latest, (march, :superseded, none)]
+    latest: (Int, Text, Int?) = (september, "awaiting", none)
+    expect advice_list() == [(june, "superseded", none), latest, (march, "superseded", none)]
     decide(march, "accepted")
-    expect listed() == [(june, :superseded, none), latest, (march, :accepted, none)]
+    expect advice_list() == [(june, "superseded", none), latest, (march, "accepted", none)]
     decide(june, "declined")
-    expect listed() == [(june, :declined, none), latest, (march, :superseded, none)]
+    expect advice_list() == [(june, "declined", none), latest, (march, "superseded", none)]
 
     _ = new_repair(1, "2026-08-01")
     earliest = new_repair(1, "2026-06-01")
-    expect listed() == [(june, :done, earliest), latest, (march, :done, earliest)]
-    expect listed("status=awaiting&limit=1") == [latest]
-    expect listed("status=done&limit=1") == [(june, :done, earliest)]
+    expect advice_list() == [(june, "done", earliest), latest, (march, "done", earliest)]
+    expect advice_list("status=awaiting&limit=1") == [latest]
+    expect advice_list("status=done&limit=1") == [(june, "done", earliest)]
     next = owner().get("/advice?status=done&limit=1").text_at("next")
-    expect listed("status=done&limit=1&after={next}") == [(march, :done, earliest)]
+    expect advice_list("status=done&limit=1&after={next}") == [(march, "done", earliest)]
   })
 }
 

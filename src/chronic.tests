@@ -45,8 +45,7 @@ test "the last repair is the latest before the period's end, and only later visi
 }
 
 fn ranked(query: Str) -> List<Text> {
-  listed = owner().get("/reports/chronic-drains?{query}")
-  List.filled_by(listed.int_at("drains.size"), at => listed.text_at("drains.{at}.address"))
+  scenes.column<Text>(owner().get("/reports/chronic-drains?{query}"), "drains", "address")
 }
 
 test "drains with three visits in the last year are ranked by visits, callbacks and recency"

@@ -1,6 +1,8 @@
 import keys
 import server/scenarios
-import ./scenes { Work, new_crew, new_dispatcher, new_drain, new_visit, owner, roots, with_server }
+import ./scenes {
+  Work, column, new_crew, new_dispatcher, new_drain, new_visit, owner, roots, rows, with_server,
+}
 
 with scenarios, Keys, keys.KeyChecks = scenes.test_keys()
 
@@ -20,8 +22,8 @@ test "crews are ranked by actual against expected callbacks, and not by their pl
     for date in ["2026-07-02", "2027-02-28"] { _ = new_visit(high, hard, date) }
 
     report = owner().get("/reports/crews")
-    expect [0, 1, 2].map(at => report.int_at("crews.{at}.crew_id")) == [hard, easy, idle]
-    expect [0, 1, 2].map(at => report.json_at("crews.{at}.ratio")) == ["0.00", "1.33", "null"]
+    expect column<Int>(report, "crews", "crew_id") == [hard, easy, idle]
+    expect rows(report, "crews", "ratio") == ["0.00", "1.33", "null"]
     expect report.int_at("crews.0.rated") == 4 and report.int_at("crews.0.actual") == 2
     expect report.json_at("crews.0.expected") == "2.2500"
     expect report.json_at("crews.1.by_cause")
@@ -50,19 +52,12 @@ test "crews with the same ratio are ranked by most rated visits, and then the ol
     _ = new_visit(new_drain("3 High Street"), spotless, "2026-01-01", Work { cause: "silt" })
 
     report = owner().get("/reports/crews")
-    expect List.filled_by(5, at => report.int_at("crews.{at}.crew_id"))
-      == [many, few, also_few, spotless, idle]
-    expect List.filled_by(5, at => report.json_at("crews.{at}.ratio"))
-      == ["1.00", "1.00", "1.00", "null", "null"]
+    expect column<Int>(report, "crews", "crew_id") == [many, few, also_few, spotless, idle]
+    expect rows(report, "crews", "ratio") == ["1.00", "1.00", "1.00", "null", "null"]
   })
 }
 
-fn ranking() -> List<Text> {
-  report = owner().get("/reports/crews")
-  List.filled_by(report.int_at("crews.size"), at => {
-    "{report.text_at("crews.{at}.name")} {report.json_at("crews.{at}.ratio")}"
-  })
-}
+fn ranking() -> List<Text> { rows(owner().get("/reports/crews"), "crews", "name ratio") }
 
 // Best, Next and Worst each make four visits to a drain of their own, with 0, 1 and 3 callbacks.
 fn add_three_crews(worsts_cause: Str) {
@@ -80,42 +75,36 @@ fn add_three_crews(worsts_cause: Str) {
 fn weights() -> List<Text> {
   report = owner().get("/reports/crews")
   List.filled_by(report.int_at("crews.size"), place => {
-    List
-      .filled_by(report.int_at("crews.{place}.by_cause.size"), at => {
-        line = "crews.{place}.by_cause.{at}"
-        "{report.json_at("{line}.expected")} x {report.json_at("{line}.weight")}"
-      })
-      .join(", ")
+    rows(report, "crews.{place}.by_cause", "expected weight").join(", ")
   })
 }
 
 test "a crew keeps its place when it takes all of a hard cause, which counts once it's shared" {
   with_server(() => {
     add_three_crews("grease")
-    expect ranking() == ["Best 0.00", "Next 0.75", "Worst 2.25"]
-    expect weights() == ["1.3334 x 0.67", "1.3334 x 0.67", "1.3334 x 0.67"]
+    expect ranking() == [`"Best" 0.00`, `"Next" 0.75`, `"Worst" 2.25`]
+    expect weights() == ["1.3334 0.67", "1.3334 0.67", "1.3334 0.67"]
 
     drain = new_drain("3 High Street")
     for at in 0..8 { _ = new_visit(drain, 1, "2026-01-1{at}", roots) }
-    expect ranking() == ["Best 0.00", "Next 0.75", "Worst 2.25"]
-    expect weights()[0] == "1.3334 x 0.67, 7.0000 x 0.00"
+    expect ranking() == [`"Best" 0.00`, `"Next" 0.75`, `"Worst" 2.25`]
+    expect weights()[0] == "1.3334 0.67, 7.0000 0.00"
     expect owner()
       .get("/reports/crews")
       .json_at("crews.0")
       .contains(`"rated":12,"actual":7,"expected":8.3334`)
 
     _ = new_visit(new_drain("4 High Street"), 2, "2026-02-01", roots)
-    expect ranking() == ["Next 0.42", "Best 0.51", "Worst 2.25"]
-    expect weights()
-      == ["1.3334 x 0.67, 0.7778 x 0.89", "1.3334 x 0.67, 6.2223 x 0.12", "1.3334 x 0.67"]
+    expect ranking() == [`"Next" 0.42`, `"Best" 0.51`, `"Worst" 2.25`]
+    expect weights() == ["1.3334 0.67, 0.7778 0.89", "1.3334 0.67, 6.2223 0.12", "1.3334 0.67"]
   })
 }
 
 test "a crew that gives all its visits a cause of its own has no ratio, and comes last" {
   with_server(() => {
     add_three_crews("other")
-    expect ranking() == ["Best 0.00", "Next 2.00", "Worst null"]
-    expect weights() == ["0.5000 x 0.50", "0.5000 x 0.50", "3.0000 x 0.00"]
+    expect ranking() == [`"Best" 0.00`, `"Next" 2.00`, `"Worst" null`]
+    expect weights() == ["0.5000 0.50", "0.5000 0.50", "3.0000 0.00"]
     expect owner().get("/reports/crews").int_at("crews.2.actual") == 3
   })
 }
@@ -132,7 +121,8 @@ test "a crew with no callbacks, on a cause that never came back, did as well as 
     }
 
     _ = new_visit(new_drain("4 Mill Lane"), 4, "2026-01-10", Work { cause: "scale" })
-    expect ranking() == ["Crew 1 1.00", "Crew 2 1.00", "Crew 3 1.00", "Crew 4 null", "Crew 5 null"]
+    expect ranking()
+      == [`"Crew 1" 1.00`, `"Crew 2" 1.00`, `"Crew 3" 1.00`, `"Crew 4" null`, `"Crew 5" null`]
     expect owner().get("/reports/crews").json_at("crews.0.by_cause")
       == `[{"cause":"grease","rated":4,"actual":0,"expected":0.0000,"weight":0.34}]`
   })

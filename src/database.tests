@@ -73,8 +73,7 @@ const first_version: Size = 8  // How many of the migrations it had
 fn address_body(address: Str) -> Text { json.object().put("address", address).finish() }
 
 fn found_by(part: Str) -> List<Int> {
-  listed = owner().get("/properties?address={part.percent_encode()}")
-  List.filled_by(listed.int_at("items.size"), at => listed.int_at("items.{at}.id"))
+  scenes.column<Int>(owner().get("/properties?address={part.percent_encode()}"), "items", "id")
 }
 
 const entered_twice: Sql = """

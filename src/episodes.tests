@@ -4,7 +4,7 @@ import tasks
 import server/scenarios { day, kill, start, wait }
 import ./scenes {
   new_crew, new_crew_member, new_drain, new_repair, new_visit, outcome, owner, relining_advised,
-  relining_declined, roots, send_visit, with_crews_and_drain, with_server,
+  relining_declined, roots, row, rows, send_visit, with_crews_and_drain, with_server,
 }
 
 with scenarios, Keys, keys.KeyChecks = scenes.test_keys()
@@ -111,9 +111,7 @@ const all_excused: Str = "excused 1, excused 1, excused 1, excused 1, lasted"
 
 fn chronic_line(query: Str = "") -> Text {
   report = owner().get("/reports/chronic-drains?from=2026-01-01T00:00:00Z{query}")
-  ["visits", "callbacks", "declined_repairs", "last_repaired_at", "visits_since_repair"]
-    .map(field => report.json_at("drains.0.{field}"))
-    .join(" ")
+  row(report, "drains.0", "visits callbacks declined_repairs last_repaired_at visits_since_repair")
 }
 
 test "a refusal excuses every crew's callbacks until the episode ends" {
@@ -261,20 +259,12 @@ test "a refusal that already stands is named in place of a later one" {
 
 // Returns each visit's `callback_of` and `called_back_by`.
 fn links(ids: [Int]) -> List<Text> {
-  ids.map(id => "{charged_to(id)} {owner().get("/visits/{id}").json_at("verdict.called_back_by")}")
+  ids.map(id => row(owner().get("/visits/{id}"), "verdict", "callback_of called_back_by"))
 }
 
 // Returns the id of each of the drain's episodes, and its numbers of visits and callbacks.
-fn episode_lines() -> List<(Int, Int, Int)> {
-  listed = owner().get("/drains/1/episodes")
-  List.filled_by(
-    listed.int_at("items.size"),
-    at => (
-      listed.int_at("items.{at}.id"),
-      listed.int_at("items.{at}.visits.size"),
-      listed.int_at("items.{at}.callbacks"),
-    ),
-  )
+fn episode_lines() -> List<Text> {
+  rows(owner().get("/drains/1/episodes"), "items", "id visits.size callbacks")
 }
 
 test "a crew that was called before another's fix shares its episode, and isn't its callback" {
@@ -282,12 +272,12 @@ test "a crew that was called before another's fix shares its episode, and isn't 
     _ = send_visit(1, 1, "2026-06-01T02:00:00Z", roots, called_at: "2026-06-01T01:00:00Z")
     _ = send_visit(1, 2, "2026-06-01T02:10:00Z", roots, called_at: "2026-06-01T01:05:00Z")
     expect judged(2) == "lasted, lasted" and links([1, 2]) == ["null null", "null null"]
-    expect episode_lines() == [(1, 2, 0)]
+    expect episode_lines() == ["1 2 0"]
 
     _ = send_visit(1, 1, "2026-06-10T02:00:00Z", roots)
     expect judged(3) == "lasted, called_back, lasted"
     expect links([1, 2, 3]) == ["null null", "null 3", "2 null"]
-    expect episode_lines() == [(1, 3, 1)] and chronic_line() == "3 1 0 null null"
+    expect episode_lines() == ["1 3 1"] and chronic_line() == "3 1 0 null null"
 
     _ = owner().patch("/visits/1", `{"advised_repair":"relining","repair_decision":"declined"}`)
     expect judged(3) == "excused 1, excused 1, excused 1"

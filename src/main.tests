@@ -2,9 +2,9 @@
 import json { Json }
 import keys
 import time
-import server/scenarios { Reply, day, kill, start, wait }
+import server/scenarios { day, kill, start, wait }
 import ./model { Job, Model, Repair, nearest }
-import ./scenes { new_call, new_crew, new_drain, owner, with_server }
+import ./scenes { new_call, new_crew, new_drain, owner, row, rows, with_server }
 
 with scenarios, Keys, keys.KeyChecks = scenes.test_keys()
 
@@ -168,15 +168,6 @@ fn or_null(number: Int?) -> Text { number.map(each => "{each}") else "null" }
 fn decimal(units: Int?, places: Int) -> Text {
   digits = (units else return "null").zero_pad(places + 1)
   "{digits[..digits.size - places]}.{digits[digits.size - places..]}"
-}
-
-// Returns those fields of the object at `path`, as JSON with spaces between.
-fn row(reply: Reply, path: Str, fields: Str) -> Text {
-  fields.words().list().map(field => reply.json_at("{path}.{field}")).join(" ")
-}
-
-fn rows(reply: Reply, path: Str, fields: Str) -> List<Text> {
-  List.filled_by(reply.int_at("{path}.size"), at => row(reply, "{path}.{at}", fields))
 }
 
 fn check_verdicts(model: Model) {

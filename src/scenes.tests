@@ -1,6 +1,6 @@
 // Helpers for the tests that run the real server beside an empty database, on a simulated network
 // and clock. The clock starts on 2027-03-01, just after 09:00 UTC.
-import json
+import json { Json }
 import keys { FakeKeys }
 import server/db { Schema }
 import server/scenarios { Reply, TestClient, as_user }
@@ -9,6 +9,8 @@ import ./database
 import ./main
 
 const owner_token: Str = "the owner's token for tests"
+
+// ## The server
 
 // The test database accepts any client, so its password is empty.
 pub fn test_keys() -> FakeKeys {
@@ -25,15 +27,13 @@ pub fn with_crews_and_drain(scene: fn()) {
   })
 }
 
+// ## Callers
+
 pub fn with_token(name: Str, token: Str) -> TestClient {
   as_user(name).with_header("authorization", "Bearer {token}")
 }
 
 pub fn owner() -> TestClient { with_token("owner", owner_token) }
-
-pub fn new_crew(name: Str) -> Int {
-  owner().post("/crews", json.object().put("name", name).finish()).int_at("id")
-}
 
 fn new_account(name: Str, body: Str) -> TestClient {
   id = owner().post("/accounts", body).int_at("id")
@@ -49,6 +49,12 @@ pub fn new_dispatcher() -> TestClient {
 pub fn new_crew_member(crew_id: Int) -> TestClient {
   body = json.object().put("name", "Cal").put("role", "crew").put("crew_id", crew_id).finish()
   new_account("crew {crew_id}", body)
+}
+
+// ## Adding records
+
+pub fn new_crew(name: Str) -> Int {
+  owner().post("/crews", json.object().put("name", name).finish()).int_at("id")
 }
 
 // Adds a property with one drain, and returns the drain's id.
@@ -111,6 +117,31 @@ pub fn new_visit(drain_id: Int, crew_id: Int, date: Str, work: Work = Work {}) -
 pub fn new_repair(drain_id: Int, date: Str, kind: Str = "relining") -> Int {
   body = json.object().put("repair", kind).put("repaired_at", "{date}T02:00:00Z")
   owner().post("/drains/{drain_id}/repairs", body.finish()).int_at("id")
+}
+
+// ## Reading replies
+
+// Returns those fields of the object at `path`, as JSON with spaces between.
+pub fn row(reply: Reply, path: Str, fields: Str) -> Text {
+  fields.words().list().map(field => reply.json_at("{path}.{field}")).join(" ")
+}
+
+// Returns a `row` for each item of the list at `path`.
+pub fn rows(reply: Reply, path: Str, fields: Str) -> List<Text> {
+  List.filled_by(reply.int_at("{path}.size"), at => row(reply, "{path}.{at}", fields))
+}
+
+// Returns one field of each item of the list at `path`.
+pub fn column<T: Json + Owned>(reply: Reply, path: Str, field: Str) -> List<T> {
+  rows(reply, path, field).map(value => json.decode<T>(value))
+}
+
+data AdviceItem is Json { visit_id: Int, status: Text, repair_id: Int? }
+
+// Returns the `visit_id`, the `status` and the `repair_id` of each item.
+pub fn advice_list(query: Str = "") -> List<(Int, Text, Int?)> {
+  json.decode<List<AdviceItem>>(owner().get("/advice?{query}").json_at("items"))
+    .map(item => (item.visit_id, item.status, item.repair_id))
 }
 
 pub fn outcome(id: Int) -> Text { owner().get("/visits/{id}").text_at("verdict.outcome") }

@@ -2,8 +2,9 @@ import keys
 import tasks
 import server/scenarios { Reply }
 import ./scenes {
-  new_call, new_crew, new_crew_member, new_drain, new_visit, outcome, owner, relining_accepted,
-  relining_declined, roots, send_visit, visit_body, with_crews_and_drain, with_server,
+  advice_list, new_call, new_crew, new_crew_member, new_drain, new_visit, outcome, owner,
+  relining_accepted, relining_declined, roots, send_visit, visit_body, with_crews_and_drain,
+  with_server,
 }
 
 with scenarios, Keys, keys.KeyChecks = scenes.test_keys()
@@ -109,20 +110,13 @@ test "only the office says that a customer declined, and only if a repair was ad
   })
 }
 
-fn advice_list(query: Str = "") -> List<(Int, Text)> {
-  page = owner().get("/advice?{query}")
-  List.filled_by(page.int_at("items.size"), at => {
-    (page.int_at("items.{at}.visit_id"), page.text_at("items.{at}.status"))
-  })
-}
-
 test "a crew records with its visit that the customer accepted" {
   with_crews_and_drain(() => {
     sent = send_visit(1, 1, "2026-06-01T02:00:00Z", relining_accepted, by: new_crew_member(1))
     expect sent.text_at("repair_decision") == "accepted"
     expect sent.text_at("verdict.outcome") == "lasted"
     expect sent.json_at("verdict.excused_by") == "null"
-    expect advice_list("status=accepted") == [(sent.int_at("id"), "accepted")]
+    expect advice_list("status=accepted") == [(sent.int_at("id"), "accepted", none)]
     expect advice_list("status=awaiting") == []
   })
 }
@@ -151,7 +145,7 @@ test "a late entry that's sent as declined excuses its callback, until that's cl
     expect dispatcher.patch("/visits/{fix}", `{"advised_repair":"excavation"}`).status() == 400
     expect dispatcher.patch("/visits/{fix}", `{"repair_decision":null}`).status() == 200
     expect outcome(fix) == "called_back" and outcome(repeat) == "lasted"
-    expect advice_list() == [(fix, "awaiting")]
+    expect advice_list() == [(fix, "awaiting", none)]
   })
 }
 
@@ -161,7 +155,7 @@ test "a visit that's sent as accepted ends an earlier refusal, and supersedes it
     accepted = send_visit(1, 1, "2026-06-10T02:00:00Z", relining_accepted).int_at("id")
     last = send_visit(1, 1, "2026-06-20T02:00:00Z", roots).int_at("id")
     expect [declined, accepted, last].map(id => outcome(id)) == ["excused", "called_back", "lasted"]
-    expect advice_list() == [(accepted, "accepted"), (declined, "superseded")]
+    expect advice_list() == [(accepted, "accepted", none), (declined, "superseded", none)]
   })
 }
 
