@@ -2,12 +2,10 @@ import json
 import keys
 import sql
 import tasks
-import server/db { Schema }
 import server/scenarios
 import server/test_db
-import ./main
-import ./scenes { owner }
 import ./names
+import ./scenes { OlderBuild, owner, with_upgrade }
 
 with scenarios, Keys, keys.KeyChecks = scenes.test_keys()
 
@@ -22,7 +20,7 @@ const pasted_names: Sql = """
   """
 
 test "names that an older build stored can't be entered again, and its duplicates are kept" {
-  test_db.run(main.main, Migrations.steps[..8], inserts: [pasted_names], () => {
+  with_upgrade(:first_version, pasted_names, () => {
     expect owner().post("/crews", `{"name":"Night Owls"}`).status() == 409
     for address in ["1 Café Row", "2 Mill Lane", "3 Mill Lane"] {
       body = json.object().put("address", address).finish()
@@ -37,7 +35,7 @@ test "names that an older build stored can't be entered again, and its duplicate
 
 test "a token that an older build stored for the first owner works until it's revoked" {
   issued: Sql = "update account set token_hash = sha256('a token that was issued') where id = 1"
-  test_db.run(main.main, Migrations.steps[..9], inserts: [issued], () => {
+  with_upgrade(:before_token_move, issued, () => {
     holder = scenes.with_token("holder", "a token that was issued")
     expect holder.get("/accounts").int_at("items.size") == 2
     expect owner().delete("/accounts/2/token").status() == 204
@@ -58,7 +56,7 @@ const declined_and_called_back: Sql = """
   """
 
 test "a refusal that an older build stored excuses its callback, until a repair is recorded" {
-  test_db.run(main.main, Migrations.steps[..10], inserts: [declined_and_called_back], () => {
+  with_upgrade(:before_repairs, declined_and_called_back, () => {
     expect owner().get("/visits/2").int_at("verdict.excused_by") == 1
     expect owner().get("/advice").text_at("items.0.status") == "declined"
     _ = scenes.new_repair(1, "2026-06-05")
@@ -67,8 +65,6 @@ test "a refusal that an older build stored excuses its callback, until a repair 
 }
 
 // ## Duplicates that an upgrade keeps
-
-const first_version: Size = 8  // How many of the migrations it had
 
 fn address_body(address: Str) -> Text { json.object().put("address", address).finish() }
 
@@ -87,8 +83,7 @@ const entered_twice: Sql = """
   """
 
 test "a search lists both of a pair that an older build let in, and neither can be added again" {
-  ran = Migrations.steps[..each(first_version, 11)]
-  test_db.run(main.main, ran, inserts: [entered_twice], () => {
+  with_upgrade(each(OlderBuild.first_version, :before_twins), entered_twice, () => {
     expect owner().get("/properties").int_at("items.size") == 5
     for part in ["9\u{a0}Elm Road", "9 Elm Road", "9 elm"] { expect found_by(part) == [1, 2] }
     for part in ["O'Neil", "O’Neil"] { expect found_by(part) == [3, 4] }
@@ -118,10 +113,6 @@ const many_spellings: Sql = """
     select 1, address, address_key from property order by id
   """
 
-fn with_many_spellings(scene: fn()) {
-  test_db.run(main.main, Migrations.steps[..first_version], inserts: [many_spellings], scene)
-}
-
 // Returns the names in order of id, which starts at 1.
 fn stored(query: Sql) -> List<Text> {
   test_db.rows(query).map(row => row[0] else panic("no name is null"))
@@ -136,7 +127,7 @@ const labels: Sql = "select label from drain order by id"
 
 // This fails if names come to be compared in a new way, and no migration follows.
 test "after an upgrade, each address and label has the key that it would be given today" {
-  with_many_spellings(() => {
+  with_upgrade(:first_version, many_spellings, () => {
     expect stored("select address_key from property order by id")
       == stored(addresses).map(name => names.key(name))
     expect stored("select label_key from drain order by id")
@@ -149,7 +140,7 @@ type Offset = Int where 0 <= it <= 15
 test "after an upgrade, a search lists exactly the addresses that have its text" (
   pieces: [(u8, Offset, Offset); 20],
 ) {
-  with_many_spellings(() => {
+  with_upgrade(:first_version, many_spellings, () => {
     all = stored(addresses)
     parts = pieces.map(((pick, start, size)) => {
       chars = all[pick % all.size].char_list()
@@ -170,7 +161,7 @@ test "a name stays taken until the last of its duplicates is corrected, in any o
     ("label", labels, "/drains", "/properties/1/drains"),
   )
 
-  with_many_spellings(() => {
+  with_upgrade(:first_version, many_spellings, () => {
     (all, taken) = (stored(query), json.object().put(field, "9 ELM ROAD").finish())
     var twins = ids_where(all, name => names.key(name) == "9 elm road")
     for pick in picks {
@@ -186,7 +177,7 @@ test "a name stays taken until the last of its duplicates is corrected, in any o
 }
 
 test "a duplicate can't be respelled as its twin, even as the others are corrected at once" {
-  with_many_spellings(() => {
+  with_upgrade(:first_version, many_spellings, () => {
     expect owner().put("/properties/2", address_body("9 ELM ROAD")).status() == 409
     expect owner().put("/properties/1", address_body("9 ELM ROAD")).status() == 200
 
@@ -210,7 +201,7 @@ const odd_addresses: Sql = """
   """
 
 test "even the oddest address that the first version let in finds its own property" {
-  test_db.run(main.main, Migrations.steps[..first_version], inserts: [odd_addresses], () => {
+  with_upgrade(:first_version, odd_addresses, () => {
     expect stored(addresses).map(address => found_by(address)) == [[1], [2]]
     for blank in [" ", "\u{200c}", "a".repeat(201)] {
       refused = owner().get("/properties?address={blank.percent_encode()}")

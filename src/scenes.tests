@@ -2,6 +2,7 @@
 // and clock. The clock starts on 2027-03-01, just after 09:00 UTC.
 import json { Json }
 import keys { FakeKeys }
+import sql
 import server/db { Schema }
 import server/scenarios { Reply, TestClient, as_user }
 import server/test_db
@@ -18,6 +19,19 @@ pub fn test_keys() -> FakeKeys {
 }
 
 pub fn with_server(scene: fn()) { test_db.run(main.main, database.Migrations.steps, scene) }
+
+// An older build, by how many of the migrations it had run.
+pub table OlderBuild | migrations: Size {
+  first_version      | 8
+  before_token_move  | 9
+  before_repairs     | 10
+  before_twins       | 11
+}
+
+// Starts today's server on a database that the older build had filled with these rows.
+pub fn with_upgrade(build: OlderBuild, stored: Sql, scene: fn()) {
+  test_db.run(main.main, database.Migrations.steps[..build.migrations], inserts: [stored], scene)
+}
 
 // The Moles are crew 1 and the Owls are crew 2, and there's one drain.
 pub fn with_crews_and_drain(scene: fn()) {
