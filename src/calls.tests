@@ -72,6 +72,19 @@ test "a time is kept exactly through a correction, however old or precise it is"
   })
 }
 
+test "a call that has a visit can't be canceled, or moved to another crew, drain or time" {
+  with_server(() => {
+    _ = (new_crew("Moles"), new_crew("Owls"), new_drain("1 Mill Lane"), new_drain("2 Mill Lane"))
+    _ = scenes.new_visit(1, 1, "2027-02-01")
+    for body in [`{"crew_id":2}`, `{"drain_id":2}`, `{"received_at":"2027-01-01T00:00:00Z"}`] {
+      expect owner().patch("/calls/1", body).text_at("code") == "already_visited"
+    }
+
+    expect owner().delete("/calls/1").text_at("code") == "already_visited"
+    expect owner().patch("/calls/1", `{"problem":"Smell"}`).status() == 200
+  })
+}
+
 // This runs many times, and loses a different reply inside `simulate` each time.
 test "a retry doesn't log a call twice, even if a reply is lost" {
   with_server(() => {

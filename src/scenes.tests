@@ -159,3 +159,20 @@ pub fn advice_list(query: Str = "") -> List<(Int, Text, Int?)> {
 }
 
 pub fn outcome(id: Int) -> Text { owner().get("/visits/{id}").text_at("verdict.outcome") }
+
+// Returns the outcomes of the first visits that were entered, each with any `excused_by`.
+pub fn judged(visits: Size) -> Text {
+  outcomes = List.filled_by(visits, at => {
+    visit = owner().get("/visits/{at + 1}")
+    (shown, excuse) = (visit.text_at("verdict.outcome"), visit.json_at("verdict.excused_by"))
+    if excuse == "null" { shown } else { "{shown} {excuse}" }
+  })
+
+  outcomes.join(", ")
+}
+
+// Returns the figures of the worst drain since the start of 2026.
+pub fn chronic_line(query: Str = "") -> Text {
+  report = owner().get("/reports/chronic-drains?from=2026-01-01T00:00:00Z{query}")
+  row(report, "drains.0", "visits callbacks declined_repairs last_repaired_at visits_since_repair")
+}

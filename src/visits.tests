@@ -3,8 +3,7 @@ import tasks
 import server/scenarios { Reply }
 import ./scenes {
   advice_list, new_call, new_crew, new_crew_member, new_drain, new_visit, outcome, owner,
-  relining_accepted, relining_declined, roots, send_visit, visit_body, with_crews_and_drain,
-  with_server,
+  relining_accepted, roots, send_visit, visit_body, with_crews_and_drain, with_server,
 }
 
 with scenarios, Keys, keys.KeyChecks = scenes.test_keys()
@@ -50,19 +49,6 @@ test "a visit needs a crew, a known cause, and a time of its own between the cal
 
     _ = owner().patch("/calls/2", `{"crew_id":null}`)
     expect owner().post("/calls/2/visit", rodded).text_at("code") == "unassigned"
-  })
-}
-
-test "a call that has a visit can't be canceled, or moved to another crew, drain or time" {
-  with_server(() => {
-    _ = (new_crew("Moles"), new_crew("Owls"), new_drain("1 Mill Lane"), new_drain("2 Mill Lane"))
-    _ = owner().post("/calls/{new_call(1, 1, "2027-02-01T01:00:00Z")}/visit", rodded)
-    for body in [`{"crew_id":2}`, `{"drain_id":2}`, `{"received_at":"2027-01-01T00:00:00Z"}`] {
-      expect owner().patch("/calls/1", body).text_at("code") == "already_visited"
-    }
-
-    expect owner().delete("/calls/1").text_at("code") == "already_visited"
-    expect owner().patch("/calls/1", `{"problem":"Smell"}`).status() == 200
   })
 }
 
@@ -118,44 +104,6 @@ test "a crew records with its visit that the customer accepted" {
     expect sent.json_at("verdict.excused_by") == "null"
     expect advice_list("status=accepted") == [(sent.int_at("id"), "accepted", none)]
     expect advice_list("status=awaiting") == []
-  })
-}
-
-test "a late entry that's sent as declined excuses its callback, until that's cleared" {
-  with_crews_and_drain(() => {
-    dispatcher = scenes.new_dispatcher()
-    repeat = send_visit(1, 1, "2026-06-10T02:00:00Z", roots, by: dispatcher).int_at("id")
-    expect outcome(repeat) == "lasted"
-
-    sent = send_visit(1, 1, "2026-06-01T02:00:00Z", relining_declined, by: dispatcher)
-    fix = sent.int_at("id")
-    expect sent.text_at("verdict.outcome") == "excused"
-    expect sent.int_at("verdict.excused_by") == fix
-    expect sent.int_at("verdict.called_back_by") == repeat
-    expect outcome(repeat) == "excused"
-    expect owner().get("/visits/{repeat}").int_at("verdict.excused_by") == fix
-
-    rates = owner().get("/reports/rates")
-    expect rates.int_at("overall.visits") == 2 and rates.int_at("overall.excused") == 2
-    expect rates.json_at("overall.lasting_rate") == "null"
-    chronic = owner().get("/reports/chronic-drains?from=2026-01-01T00:00:00Z&min_visits=1")
-    expect chronic.int_at("drains.0.visits") == 2 and chronic.int_at("drains.0.callbacks") == 1
-    expect chronic.int_at("drains.0.declined_repairs") == 1
-
-    expect dispatcher.patch("/visits/{fix}", `{"advised_repair":"excavation"}`).status() == 400
-    expect dispatcher.patch("/visits/{fix}", `{"repair_decision":null}`).status() == 200
-    expect outcome(fix) == "called_back" and outcome(repeat) == "lasted"
-    expect advice_list() == [(fix, "awaiting", none)]
-  })
-}
-
-test "a visit that's sent as accepted ends an earlier refusal, and supersedes its advice" {
-  with_crews_and_drain(() => {
-    declined = send_visit(1, 1, "2026-06-01T02:00:00Z", relining_declined).int_at("id")
-    accepted = send_visit(1, 1, "2026-06-10T02:00:00Z", relining_accepted).int_at("id")
-    last = send_visit(1, 1, "2026-06-20T02:00:00Z", roots).int_at("id")
-    expect [declined, accepted, last].map(id => outcome(id)) == ["excused", "called_back", "lasted"]
-    expect advice_list() == [(accepted, "accepted", none), (declined, "superseded", none)]
   })
 }
 
