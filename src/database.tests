@@ -5,7 +5,7 @@ import tasks
 import server/scenarios
 import server/test_db
 import ./names
-import ./scenes { OlderBuild, owner, with_upgrade }
+import ./scenes { OlderBuild, address_body, found_by, owner, with_upgrade }
 
 with scenarios, Keys, keys.KeyChecks = scenes.test_keys()
 
@@ -23,8 +23,7 @@ test "names that an older build stored can't be entered again, and its duplicate
   with_upgrade(:first_version, pasted_names, () => {
     expect owner().post("/crews", `{"name":"Night Owls"}`).status() == 409
     for address in ["1 Café Row", "2 Mill Lane", "3 Mill Lane"] {
-      body = json.object().put("address", address).finish()
-      expect owner().post("/properties", body).status() == 409
+      expect owner().post("/properties", address_body(address)).status() == 409
     }
 
     for id in 1..=5 {
@@ -65,12 +64,6 @@ test "a refusal that an older build stored excuses its callback, until a repair 
 }
 
 // ## Duplicates that an upgrade keeps
-
-fn address_body(address: Str) -> Text { json.object().put("address", address).finish() }
-
-fn found_by(part: Str) -> List<Int> {
-  scenes.column<Int>(owner().get("/properties?address={part.percent_encode()}"), "items", "id")
-}
 
 const entered_twice: Sql = """
   insert into property (address, address_key) values
@@ -191,6 +184,27 @@ test "a duplicate can't be respelled as its twin, even as the others are correct
 
     expect statuses == [200, 200, 200, 200, 200, 200, 200, 409] and found_by("9 elm") == [8]
     expect owner().post("/properties", address_body("9 Elm Road")).status() == 409
+  })
+}
+
+const two_sinks_at_each: Sql = """
+  insert into property (address, address_key) values ('Inn', 'inn'), ('Pub', 'pub');
+  insert into drain (property_id, label, label_key) values
+    (1, 'Chef''s sink', 'chef''s sink'), (1, 'Chef’s sink', 'chef’s sink'),
+    (2, 'Chef''s sink', 'chef''s sink'), (2, 'Chef’s sink', 'chef’s sink')
+  """
+
+test "a label is only kept taken by the duplicates at its own property" {
+  with_upgrade(:first_version, two_sinks_at_each, () => {
+    sink = `{"label":"CHEF'S SINK"}`
+    expect owner().put("/drains/3", `{"label":"Yard"}`).status() == 200
+    expect owner().post("/properties/2/drains", sink).status() == 409
+    expect owner().put("/drains/4", `{"label":"Bar"}`).status() == 200
+    expect owner().post("/properties/2/drains", sink).status() == 201
+
+    expect owner().post("/properties/1/drains", sink).status() == 409
+    expect owner().put("/drains/1", `{"label":"Yard"}`).status() == 200
+    expect owner().post("/properties/1/drains", sink).status() == 409
   })
 }
 

@@ -87,6 +87,22 @@ test "a visit keeps the guarantee that it was given, which runs out as time pass
   })
 }
 
+test "a corrected visit keeps its guarantee's length, but one that's recorded again doesn't" {
+  with_crews_and_drain(() => {
+    for date in ["2026-06-01", "2026-06-10"] { _ = send_visit(1, 1, "{date}T02:00:00Z", roots) }
+    start(["GUARANTEE_DAYS=7"])
+    corrected = owner().patch("/visits/1", `{"visited_at":"2026-06-02T02:00:00Z"}`)
+    expect row(corrected, "verdict", "outcome guarantee_ends_at")
+      == `"called_back" "2026-07-02T02:00:00.000Z"`
+
+    expect owner().delete("/visits/1").status() == 204
+    again = owner().post("/calls/1/visit", scenes.visit_body("2026-06-02T02:00:00Z", roots))
+    expect row(again, "verdict", "outcome guarantee_ends_at")
+      == `"lasted" "2026-06-09T02:00:00.000Z"`
+    expect charged_to(2) == "null"
+  })
+}
+
 // ## Two calls about one blockage
 
 // Returns each visit's `callback_of` and `called_back_by`.
@@ -131,5 +147,22 @@ test "a crew that answers an old call after another crew's fix isn't charged to 
     late = send_visit(1, 1, "2026-06-11T02:00:00Z", roots, called_at: "2026-06-01T02:00:00Z")
     expect late.json_at("verdict.callback_of") == "null"
     expect judged(2) == "lasted, lasted"
+  })
+}
+
+test "a visit that answers an old call isn't charged to its own crew's earlier fix either" {
+  with_crews_and_drain(() => {
+    _ = send_visit(1, 1, "2026-06-01T02:00:00Z", roots)
+    _ = send_visit(1, 2, "2026-06-07T02:00:00Z", roots)
+    _ = send_visit(1, 1, "2026-06-08T02:00:00Z", roots, called_at: "2026-06-05T02:00:00Z")
+    expect judged(3) == "called_back, lasted, lasted"
+    expect links([1, 2, 3]) == ["null 2", "1 null", "null null"]
+    expect episode_lines() == ["1 3 1"]
+
+    // Once it's after the other crew's guarantee, it begins an episode.
+    expect owner().patch("/visits/3", `{"visited_at":"2026-07-07T02:00:00Z"}`).status() == 200
+    expect judged(3) == "called_back, lasted, lasted"
+    expect links([1, 2, 3]) == ["null 2", "1 null", "null null"]
+    expect episode_lines() == ["1 2 1", "3 1 0"]
   })
 }

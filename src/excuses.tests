@@ -4,9 +4,9 @@ import server/scenarios
 import ./history { History, RepairDone, Visit }
 import ./samples { day, declined_on, repair_on, visit_on }
 import ./scenes {
-  advice_list, chronic_line, judged, new_crew, new_crew_member, new_drain, new_repair, new_visit,
-  outcome, owner, relining_accepted, relining_advised, relining_declined, roots, send_visit,
-  with_crews_and_drain, with_server,
+  Work, advice_list, chronic_line, judged, new_crew, new_crew_member, new_drain, new_repair,
+  new_visit, outcome, owner, relining_accepted, relining_advised, relining_declined, roots, row,
+  send_visit, with_crews_and_drain, with_server,
 }
 import ./verdicts { judge }
 import ./work
@@ -251,5 +251,22 @@ test "a refusal that already stands is named in place of a later one" {
     add_later_refusal()
     _ = send_visit(1, 2, "2026-05-25T02:00:00Z", relining_declined)
     expect judged(4) == "excused 4, excused 4, excused 3, excused 4"
+  })
+}
+
+// The visits are 40 and 20 days ago, and the repair is between them.
+test "a refusal that's still in guarantee excuses earlier advice, until a repair comes between" {
+  with_crews_and_drain(() => {
+    advised = Work { ..roots, advice: "other" }
+    _ = send_visit(1, 1, "2027-01-20T02:00:00Z", advised)
+    _ = send_visit(1, 1, "2027-02-09T02:00:00Z", Work { ..advised, decision: "declined" })
+    fields = "visits in_guarantee excused lasting_rate"
+    expect judged(2) == "excused 2, in_guarantee 2"
+    expect row(owner().get("/reports/rates"), "overall", fields) == "2 1 1 null"
+
+    repair = new_repair(1, "2027-01-30", "other")
+    expect judged(2) == "called_back, in_guarantee 2"
+    expect advice_list() == [(2, "declined", none), (1, "done", repair)]
+    expect row(owner().get("/reports/rates"), "overall", fields) == "2 1 0 0.0000"
   })
 }

@@ -168,6 +168,41 @@ test "however a time is entered, it's taken from 2000 on, and an earlier one cha
   })
 }
 
+// Returns a refusal's status and its words, which begin with its `field`.
+fn complaint(reply: Reply) -> Text {
+  expect reply.text_at("error").starts_with("{reply.text_at("field")}: ")
+  "{reply.status()} {reply.text_at("error")}"
+}
+
+test "a request with two things wrong, of which one is its time, gets the first refusal" {
+  (too_old, tomorrow) = ("1999-06-01T02:00:00Z", "2027-03-02T02:00:00Z")
+  scenes.with_crews_and_drain(() => {
+    _ = scenes.send_visit(1, 1, "2026-06-01T02:00:00Z", scenes.roots)
+    _ = scenes.new_call(1, 1, "2026-06-10T02:00:00Z")
+
+    no_drain = json.object().put("drain_id", 99).put("received_at", too_old).finish()
+    expect complaint(owner().post("/calls", no_drain)) == "400 drain_id: isn't a drain"
+    no_crew = json.object().put("drain_id", 1).put("crew_id", 99).put("received_at", tomorrow)
+    expect complaint(owner().post("/calls", no_crew.finish())) == "400 crew_id: isn't a crew"
+
+    // Call 1 has a visit, so its time couldn't change anyway.
+    expect complaint(owner().patch("/calls/1", call_at(tomorrow)))
+      == "400 received_at: can't be in the future"
+    expect complaint(owner().patch("/calls/1", call_at(too_old)))
+      == "400 received_at: can't be before the year 2000"
+
+    expect complaint(owner().post("/calls/2/visit", visit_at(too_old)))
+      == "400 visited_at: can't be before the year 2000"
+    no_advice = scenes.visit_body("2026-06-09T02:00:00Z", scenes.Work { decision: "accepted" })
+    expect complaint(owner().post("/calls/2/visit", no_advice))
+      == "400 visited_at: can't be before the call"
+
+    expect owner().post("/calls/1/visit", visit_at(too_old)).status() == 409
+    repair = json.object().put("repair", "relining").put("repaired_at", too_old).finish()
+    expect owner().post("/drains/99/repairs", repair).status() == 404
+  })
+}
+
 test "records from before 2000 are still read and counted, and can be corrected or removed" {
   with_mistyped_years(() => {
     expect scenes.outcome(1) == "called_back"

@@ -1,7 +1,9 @@
 import keys
 import tasks
 import server/scenarios
-import ./scenes { new_crew, new_crew_member, new_dispatcher, new_drain, owner, with_server }
+import ./scenes {
+  address_body, found_by, new_crew, new_crew_member, new_dispatcher, new_drain, owner, with_server,
+}
 
 with scenarios, Keys, keys.KeyChecks = scenes.test_keys()
 
@@ -46,8 +48,7 @@ test "an address that was pasted from a page or a message is the same as one tha
     _ = new_drain("12\u{a0}Mill Lane")
     expect owner().get("/properties?address=12%20Mill").int_at("items.size") == 1
     for address in ["12 Mill Lane", "\u{202a}12 Mill Lane\u{202c}", "12 Mill Lane\u{200b}"] {
-      body = json.object().put("address", address).finish()
-      expect owner().post("/properties", body).status() == 409
+      expect owner().post("/properties", address_body(address)).status() == 409
     }
   })
 }
@@ -67,5 +68,18 @@ test "a phone's apostrophe is the same as a keyboard's, and is shown as it was t
     expect owner().post("/crews", `{"name":"Pat's Crew"}`).status() == 409
     expect owner().post("/properties/1/drains", `{"label":"Chef's sink"}`).status() == 201
     expect owner().post("/properties/1/drains", `{"label":"Chef‘s sink"}`).status() == 409
+  })
+}
+
+test "a search has no wildcards, and only an address's own property can respell it" {
+  with_server(() => {
+    for address in ["1 Mill Lane", "Unit_2, 100% Yard"] { _ = new_drain(address) }
+    expect found_by("%") == [2] and found_by("_") == [2] and found_by("M_ll") == []
+    expect found_by("") == [1, 2] and found_by(" mill   LANE ") == [1]
+
+    shouted = address_body("1 MILL LANE")
+    expect [1, 2, 99].map(id => owner().put("/properties/{id}", shouted).status())
+      == [200, 409, 404]
+    expect owner().get("/properties/1").text_at("address") == "1 MILL LANE"
   })
 }

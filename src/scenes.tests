@@ -71,9 +71,11 @@ pub fn new_crew(name: Str) -> Int {
   owner().post("/crews", json.object().put("name", name).finish()).int_at("id")
 }
 
+pub fn address_body(address: Str) -> Text { json.object().put("address", address).finish() }
+
 // Adds a property with one drain, and returns the drain's id.
 pub fn new_drain(address: Str) -> Int {
-  id = owner().post("/properties", json.object().put("address", address).finish()).int_at("id")
+  id = owner().post("/properties", address_body(address)).int_at("id")
   owner().post("/properties/{id}/drains", `{"label":"Main run"}`).int_at("id")
 }
 
@@ -148,6 +150,11 @@ pub fn rows(reply: Reply, path: Str, fields: Str) -> List<Text> {
 // Returns one field of each item of the list at `path`.
 pub fn column<T: Json + Owned>(reply: Reply, path: Str, field: Str) -> List<T> {
   rows(reply, path, field).map(value => json.decode<T>(value))
+}
+
+// Returns the ids of the properties that a search lists.
+pub fn found_by(part: Str) -> List<Int> {
+  column<Int>(owner().get("/properties?address={part.percent_encode()}"), "items", "id")
 }
 
 data AdviceItem is Json { visit_id: Int, status: Text, repair_id: Int? }

@@ -14,12 +14,12 @@ def sql(statement):
     return [line.split("|") for line in subprocess.check_output(command, text=True).splitlines()]
 
 
-def call(method, path, body=None):
+def call(method, path, body=None, token=TOKEN):
     request = urllib.request.Request(
         os.environ["URL"] + path,
         method=method,
         data=None if body is None else json.dumps(body).encode(),
-        headers={"authorization": f"Bearer {TOKEN}", "content-type": "application/json"},
+        headers={"authorization": f"Bearer {token}", "content-type": "application/json"},
     )
     began = time.monotonic()
     with urllib.request.urlopen(request, timeout=60) as reply:
