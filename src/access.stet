@@ -13,7 +13,7 @@ import server/tables
 import server/verbs
 import ./calls { Call }
 import ./chronic { Site }
-import ./history
+import ./facts
 import ./work { Decision }
 
 // ## Callers
@@ -220,7 +220,7 @@ pub fn may_record_decision(user: User, decision: Decision?) -> Bool {
 
 // Every crew's visits, since a verdict depends on them all. package.stet lets only
 // stored_histories.stet call this.
-pub fn every_visit() -> sql.Rows<history.Visit> {
+pub fn every_visit() -> sql.Rows<facts.Visit> {
   """
     select id, drain_id, crew_id, called_at, visited_at, guarantee_days, cause, method,
       advised_repair, repair_decision

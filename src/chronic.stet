@@ -8,7 +8,8 @@ import server/http
 import server/verbs { Verbs }
 import ./access { Owner }
 import ./clock
-import ./history { History, RepairDone, Visit }
+import ./facts { RepairDone, Visit }
+import ./history { History }
 import ./input { QueryOnly }
 import ./period { Period }
 import ./stored_histories

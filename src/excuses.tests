@@ -1,7 +1,7 @@
 import keys
 import tasks
 import server/scenarios
-import ./history { History, RepairDone, Visit }
+import ./history { History }
 import ./samples { day, declined_on, repair_on, visit_on }
 import ./scenes {
   Work, advice_list, chronic_line, judged, new_crew, new_crew_member, new_drain, new_repair,
@@ -9,7 +9,6 @@ import ./scenes {
   send_visit, with_crews_and_drain, with_server,
 }
 import ./verdicts { judge }
-import ./work
 
 with scenarios, Keys, keys.KeyChecks = scenes.test_keys()
 
@@ -163,7 +162,7 @@ test "a visit that's sent as accepted ends an earlier refusal, and supersedes it
 
 // ## A refusal that comes later
 
-fn advised_on(number: Int, repair: work.Repair = :relining) -> Visit {
+fn advised_on(number: Int, repair: Repair = :relining) -> Visit {
   Visit { ..visit_on(number), advised_repair: repair }
 }
 

@@ -17,7 +17,7 @@ import ./comparison
 import ./crews
 import ./database
 import ./episodes
-import ./history
+import ./facts
 import ./properties
 import ./rates
 import ./repairs
@@ -54,7 +54,7 @@ pub fn main() {
     fail config.invalid("OWNER_TOKEN", "it's under 16 bytes, so it could be guessed")
   }
 
-  guarantee_days = settings.int("GUARANTEE_DAYS", 1, history.max_guarantee_days) else 30
+  guarantee_days = settings.int("GUARANTEE_DAYS", 1, facts.max_guarantee_days) else 30
   http_config = http.Config { max_body: 65_536, staff_role: access.office_rank }
 
   // Check the settings first, since a migration can't be undone.

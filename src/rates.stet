@@ -6,7 +6,8 @@ import server/verbs { Verbs }
 import ./access { Owner }
 import ./clock
 import ./crews
-import ./history { History, Visit }
+import ./facts { Visit }
+import ./history { History }
 import ./input { QueryOnly }
 import ./period { Period }
 import ./stored_histories

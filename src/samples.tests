@@ -1,5 +1,5 @@
 // Visits and repairs for the tests of the rules.
-import ./history { RepairDone, Visit }
+import ./facts { RepairDone, Visit }
 import ./work { Repair }
 
 pub fn day(number: Int) -> Moment { Moment.epoch() + 24h * number }

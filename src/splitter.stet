@@ -1,5 +1,6 @@
 // Splits a stream of visits into drains' histories, keeping only one drain in memory.
-import ./history { History, RepairDone, Visit }
+import ./facts { RepairDone, Visit }
+import ./history { History }
 
 pub type Splitter {
   pub readonly visits: List<Visit> = [],
@@ -7,7 +8,7 @@ pub type Splitter {
   added: ProofOnly<List<Visit>> = proof_only([]),
   returned: ProofOnly<List<History>> = proof_only([]),
 }
-  claim history.is_in_order(@visits)
+  claim facts.is_in_order(@visits)
 
   // No visit is lost or repeated.
   claim @returned.flat_map(drain => drain.visits) + @visits == @added

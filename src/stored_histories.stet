@@ -3,7 +3,8 @@
 import sql { Row }
 import server/db { Tx }
 import ./access { Owner, Repairs }
-import ./history { History, RepairDone, Visit }
+import ./facts { RepairDone, Visit }
+import ./history { History }
 import ./splitter { Splitter }
 import ./work { Repair }
 

@@ -1,6 +1,7 @@
 // Counts visits by how they turned out.
 import json { Json }
-import ./history { History, Visit }
+import ./facts { Visit }
+import ./history { History }
 import ./verdicts { Outcome }
 
 pub type Rate = Decimal(4)

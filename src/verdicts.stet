@@ -1,6 +1,7 @@
 // How each visit turned out, and which episode it's part of.
 import json { Json }
-import ./history { History, Visit, is_callback_of, is_one_episode }
+import ./facts { Visit, is_one_episode }
+import ./history { History, is_callback_of }
 
 // Only `lasted` and `called_back` count toward a rate.
 pub type Outcome = in_guarantee | excused | lasted | called_back

@@ -12,7 +12,7 @@ import ./access { Office, User, Visits }
 import ./calls { Call }
 import ./clock
 import ./episodes { JudgedVisit }
-import ./history { GuaranteeDays }
+import ./facts { GuaranteeDays }
 import ./input { Paging, QueryOnly }
 import ./work { Cause, Decision, Method, Repair }
 
