@@ -45,9 +45,13 @@ pub fn History.charged_to(self, at: Size) -> Size? {
   }
 
   if not @continues_episode(at) { return none }
-  (fix, visit) = (@visits[at - 1], @visits[at])
-  is_same_blockage = visit.crew_id != fix.crew_id and visit.called_at < fix.visited_at
-  if is_same_blockage { none } else { at - 1 }
+  if was_called_before_anothers_fix(@visits[at], @visits[at - 1]) { none } else { at - 1 }
+}
+
+// The exception for two calls about one blockage. A call that came before the fix says nothing
+// about whether it lasted. A crew that follows its own fix gets no such allowance.
+fn was_called_before_anothers_fix(visit: Visit, fix: Visit) -> Bool {
+  visit.crew_id != fix.crew_id and visit.called_at < fix.visited_at
 }
 
 // Returns the position of the callback that's charged to this visit, if there's one.
@@ -69,7 +73,11 @@ pub spec fn is_callback_of(visits: [Visit], repeat: Visit, fix: Visit) -> Bool {
       is_earlier_on_drain(fix, other) and is_earlier_on_drain(other, repeat)
     })
     and joins_episode(repeat, fix)
-    and not (repeat.crew_id != fix.crew_id and repeat.called_at < fix.visited_at)
+    and not are_two_calls_about_one_blockage(repeat, fix)
+}
+
+spec fn are_two_calls_about_one_blockage(repeat: Visit, fix: Visit) -> Bool {
+  repeat.crew_id != fix.crew_id and repeat.called_at < fix.visited_at
 }
 
 // However busy a drain is, one visit never has two callbacks held against it.
@@ -80,7 +88,8 @@ pub proof fn nobody_is_charged_twice(history: History, first: Size, second: Size
 
 // ## Episodes and excuses
 
-// Every callback does, and so can a visit that's charged to nobody.
+// Returns whether this visit is in the same episode as the one before it. That's true of every
+// callback, and can be true of a visit that answers a second call about one blockage.
 pub fn History.continues_episode(self, at: Size) -> Bool {
   require at < @visits.size
   claim result == is_one_episode(@visits, at - 1, at)
