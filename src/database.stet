@@ -96,8 +96,8 @@ pub Migrations is db.Schema {
         """,
     ),
     // Earlier keys kept invisible characters, and spaces outside ASCII. A row whose new key is
-    // taken was entered twice. It keeps its old key, since only the office can say which visits go
-    // where.
+    // taken was entered twice. This step leaves it with its old key, which a crew keeps for good.
+    // The `number_twin` steps below replace that key for a property or a drain.
     db.step(
       "rekey_names",
       """
@@ -170,8 +170,7 @@ pub Migrations is db.Schema {
           having every(name_key <> rekey(name_key)))
         """,
     ),
-    // These give every row its name's key, even a duplicate, which `twin` numbers from 1. A row
-    // that's added or corrected has a `twin` of 0, so it still can't take a name that's in use.
+    // These give every row its name's key, even a duplicate. duplicates.stet explains `twin`.
     db.step(
       "number_twin_properties",
       """

@@ -8,6 +8,7 @@ import server/row
 import server/row_ids { Id }
 import server/verbs { Verbs }
 import ./access { Drains, Office, Properties }
+import ./duplicates
 import ./input { NoMore, Paging, QueryOnly }
 import ./names { Name }
 
@@ -62,22 +63,7 @@ fn add_property(office: Office, edit tx: Tx, new: PropertyDetails) -> Created<Pr
 }
 
 fn correct_property(office: Office, edit tx: Tx, id: Int, new: PropertyDetails) -> Property {
-  rows = access.properties(office)
-  old_key = error.found(tx.one<Text>("select address_key from {rows} where id = {id}"))
-  corrected = row.required(tx.execute_one<Property>("""
-    update {rows}
-    set address = {new.address}, address_key = {names.key(new.address)},
-      twin = case when address = {new.address} then twin else 0 end
-    where id = {id} returning *
-    """))
-
-  // Only a `twin` of 0 keeps an address from being entered again, so any that's left takes it over.
-  tx.execute("""
-    update {rows} set twin = 0
-    where twin > 0 and id = (
-      select same.id from {rows} same where same.address_key = {old_key} order by same.twin limit 1)
-    """)
-  corrected
+  duplicates.rename<Properties, Property>(edit tx, access.properties(office), id, new.address)
 }
 
 // ## Drains
@@ -110,22 +96,5 @@ fn add_drain(office: Office, edit tx: Tx, id: Int, new: DrainDetails) -> Created
 }
 
 fn correct_drain(office: Office, edit tx: Tx, id: Int, new: DrainDetails) -> Drain {
-  rows = access.drains(office)
-  old_key = error.found(tx.one<Text>("select label_key from {rows} where id = {id}"))
-  corrected = row.required(tx.execute_one<Drain>("""
-    update {rows}
-    set label = {new.label}, label_key = {names.key(new.label)},
-      twin = case when label = {new.label} then twin else 0 end
-    where id = {id} returning *
-    """))
-
-  // As for a property, a duplicate that's left takes over the old label.
-  tx.execute("""
-    update {rows} set twin = 0
-    where twin > 0 and id = (
-      select same.id from {rows} same
-      where same.property_id = {corrected.property_id} and same.label_key = {old_key}
-      order by same.twin limit 1)
-    """)
-  corrected
+  duplicates.rename<Drains, Drain>(edit tx, access.drains(office), id, new.label)
 }
