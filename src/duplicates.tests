@@ -163,6 +163,7 @@ test "even the oddest address that the first version let in finds its own proper
     for blank in [" ", "\u{200c}", "a".repeat(201)] {
       refused = owner().get("/properties?address={blank.percent_encode()}")
       expect refused.status() == 400 and refused.text_at("field") == "address"
+      expect refused.text_at("error") == "address: it must be 1 to 200 characters, and not blank"
     }
   })
 }

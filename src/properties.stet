@@ -27,27 +27,31 @@ pub fn add_routes(edit router: http.Router<access.Identity>) {
 
 data Property is Json, Row { id: Id<Properties>, address: Text }
 data PropertyDetails is Json { address: Name }
-data Search is http.Query { address: Text? }
 
+// The same query, as it was sent and once it has been checked.
+data RawSearch is http.Query { address: Text? }
+data Search is http.Query { address: Name? }
+
+// A property is always found by its own address, whatever an older build let in.
 fn list_properties(
   office: Office,
-  search: Search,
+  raw: RawSearch,
+  search: http.Later<Search>,
   paging: Paging,
   _: QueryOnly<Search, Paging>,
 ) -> Page<Property> {
   rows = access.properties(office)
-  part = search.address else return db.page<Property>(rows, "id", paging.page())
 
-  // A property is always found by its own address, even one from an older build that has nothing
-  // visible in it, or whose key the upgrade couldn't work out exactly.
-  key = Name.of(copy part).map(name => names.key(name))
-  matching = rows.where("address = {part} or strpos(address_key, {key}) > 0")
-  page = db.page<Property>(matching, "id", paging.page())
-  if key is none and page.items.is_empty() {
-    fail input.invalid("address", "it must be 1 to 200 characters, and not blank")
+  // An old address may have nothing visible in it, so it's looked up before it would be refused.
+  if raw.address is some(text) and Name.of(copy text) is none {
+    exact = db.page<Property>(rows.where("address = {text}"), "id", paging.page())
+    if not exact.items.is_empty() { return exact }
   }
 
-  page
+  // The address is compared too, since the upgrade couldn't work out every old key exactly.
+  part = search.read().address else return db.page<Property>(rows, "id", paging.page())
+  matching = rows.where("address = {part} or strpos(address_key, {names.key(part)}) > 0")
+  db.page<Property>(matching, "id", paging.page())
 }
 
 fn show_property(office: Office, edit tx: Tx, id: Int) -> Property {
