@@ -59,15 +59,14 @@ type Problem = Text where it.char_count() <= 2000
 data NewCall is Json { drain_id: Int, received_at: Moment?, problem: Problem = "", crew_id: Int? }
 data Details is Json, Row { drain_id: Int, received_at: Moment, problem: Problem, crew_id: Int? }
 
-fn check_details(office: Office, edit tx: Tx, details: Details) {
+// A correction also gives the `received_at` that's stored.
+fn check_details(office: Office, edit tx: Tx, details: Details, stored_time: Moment? = none) {
   if tx.find<Drain>(access.drains(office), details.drain_id) is none {
     fail input.invalid("drain_id", "isn't a drain")
   }
 
   crews.check_exists(edit tx, details.crew_id)
-  if details.received_at > clock.now(edit tx) {
-    fail input.invalid("received_at", "can't be in the future")
-  }
+  input.check_time("received_at", details.received_at, clock.now(edit tx), stored: stored_time)
 }
 
 fn add_call(office: Office, edit tx: Tx, new: NewCall) -> Created<Call> {
@@ -79,7 +78,6 @@ fn add_call(office: Office, edit tx: Tx, new: NewCall) -> Created<Call> {
   }
 
   check_details(office, edit tx, details)
-  input.check_year("received_at", details.received_at)
   id = row.required(tx.execute_one<Int>("""
     insert into {access.calls(office)} (drain_id, received_at, problem, crew_id)
     values ({details.drain_id}, {details.received_at}, {details.problem}, {details.crew_id})
@@ -93,8 +91,7 @@ data Editable is Row { id: Int, details: Details }
 fn correct_call(office: Office, edit tx: Tx, id: Int, patch: http.Patch<Details>) -> Call {
   before = error.found(tx.find<Editable>(access.calls(office), id))
   details = patch.applied_to(before.details)
-  check_details(office, edit tx, details)
-  input.check_year("received_at", details.received_at, stored: before.details.received_at)
+  check_details(office, edit tx, details, stored_time: before.details.received_at)
   if details != Details { ..before.details, problem: details.problem } {
     check_is_open(office, edit tx, id)
   }

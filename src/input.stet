@@ -16,12 +16,28 @@ pub fn invalid(field: Str, take reason: error.Sentence) -> error.Error {
 const earliest_time: Moment = Moment.from_seconds(946_684_800)
 expect "{earliest_time}".starts_with("2000-01-01T00:00:00")
 
+// Checks a time that's being entered. A visit's also can't be before its `called_at`.
+//
 // A year such as 0026 would put a visit out of order, and hide a callback. A record may already
 // have such a time, and a correction that leaves it as it's `stored` is allowed.
-pub fn check_year(field: Str, time: Moment, stored: Moment? = none) {
+pub fn check_time(
+  field: Str,
+  time: Moment,
+  now: Moment,
+  stored: Moment? = none,
+  called_at: Moment? = none,
+) {
+  claim succeeds
+    == ((time >= earliest_time or stored == time)
+      and (called_at is not some(call) or call <= time)
+      and time <= now)
+
   if time < earliest_time and stored != time {
     fail invalid(field, "can't be before the year 2000")
   }
+
+  if called_at is some(call) and time < call { fail invalid(field, "can't be before the call") }
+  if time > now { fail invalid(field, "can't be in the future") }
 }
 
 // A handler that takes this refuses any query parameter that isn't a field of A or B. The library

@@ -46,8 +46,7 @@ fn record_repair(office: Office, edit tx: Tx, id: Int, new: NewRepair) -> Create
   drain = properties.show_drain(office, edit tx, id)
   now = clock.now(edit tx)
   repaired_at = new.repaired_at else now
-  input.check_year("repaired_at", repaired_at)
-  if repaired_at > now { fail input.invalid("repaired_at", "can't be in the future") }
+  input.check_time("repaired_at", repaired_at, now)
 
   // A unique key refuses a second repair with the same drain, kind and time, with a 409.
   Created(row.required(tx.execute_one<RepairRecord>("""

@@ -75,14 +75,6 @@ data NewVisit is Json {
   notes: Notes = "",
 }
 
-// Nothing limits how long after its call a visit can be entered. See rule 6 in NOTES.md.
-fn check_time(visited_at: Moment, called_at: Moment, now: Moment) {
-  claim succeeds == (called_at <= visited_at <= now)
-
-  if visited_at < called_at { fail input.invalid("visited_at", "can't be before the call") }
-  if visited_at > now { fail input.invalid("visited_at", "can't be in the future") }
-}
-
 fn check_decision(decision: Decision?, advised_repair: Repair?) {
   claim succeeds == (decision is none or advised_repair is not none)
 
@@ -91,7 +83,8 @@ fn check_decision(decision: Decision?, advised_repair: Repair?) {
   }
 }
 
-// The visit is the assigned crew's, even if the office enters it.
+// The visit is the assigned crew's, even if the office enters it. Nothing limits how long after its
+// call it can be entered: see rule 6 in NOTES.md.
 fn record_visit(user: User, edit tx: Tx, id: Int, new: NewVisit) -> Created<JudgedVisit> {
   // A crew can't excuse itself.
   claim if user.is_crew() and new.repair_decision == :declined { fails }
@@ -102,8 +95,7 @@ fn record_visit(user: User, edit tx: Tx, id: Int, new: NewVisit) -> Created<Judg
 
   now = clock.now(edit tx)
   visited_at = new.visited_at else now
-  input.check_year("visited_at", visited_at)
-  check_time(visited_at, call.received_at, now)
+  input.check_time("visited_at", visited_at, now, called_at: call.received_at)
   check_decision(new.repair_decision, new.advised_repair)
   if not access.may_record_decision(user, new.repair_decision) {
     fail input.invalid("repair_decision", "only the office can record that a customer declined")
@@ -144,8 +136,14 @@ fn correct_visit(
 ) -> JudgedVisit {
   before = error.found(tx.find<Editable>(access.visits(office), id))
   details = patch.applied_to(before.details)
-  input.check_year("visited_at", details.visited_at, stored: before.details.visited_at)
-  check_time(details.visited_at, before.called_at, clock.now(edit tx))
+  input.check_time(
+    "visited_at",
+    details.visited_at,
+    clock.now(edit tx),
+    stored: before.details.visited_at,
+    called_at: before.called_at,
+  )
+
   check_decision(details.repair_decision, details.advised_repair)
 
   // Only the office knows whether it's mending a typo, or the customer has yet to hear this advice.
