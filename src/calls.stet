@@ -10,7 +10,7 @@ import server/verbs { Verbs }
 import ./access { Calls, Office, User }
 import ./clock
 import ./crews
-import ./input { Paging, QueryOnly }
+import ./input { FreeText, Paging, QueryOnly }
 import ./properties { Drain }
 
 pub fn add_routes(edit router: http.Router<access.Identity>) {
@@ -54,10 +54,8 @@ fn show_call(user: User, edit tx: Tx, id: Int) -> Call {
   error.found(tx.find<Call>(access.calls_seen_by(user), id))
 }
 
-type Problem = Text where it.char_count() <= 2000
-
-data NewCall is Json { drain_id: Int, received_at: Moment?, problem: Problem = "", crew_id: Int? }
-data Details is Json, Row { drain_id: Int, received_at: Moment, problem: Problem, crew_id: Int? }
+data NewCall is Json { drain_id: Int, received_at: Moment?, problem: FreeText = "", crew_id: Int? }
+data Details is Json, Row { drain_id: Int, received_at: Moment, problem: FreeText, crew_id: Int? }
 
 // A correction also gives the `received_at` that's stored.
 fn check_details(office: Office, edit tx: Tx, details: Details, stored_time: Moment? = none) {

@@ -8,6 +8,9 @@ import server/owned
 // A list's `after` and `limit`, from the query string.
 pub type Paging = owned.Wanted<100>
 
+// A call's problem, or a visit's or a repair's notes.
+pub type FreeText = Text where it.char_count() <= 2000
+
 // Returns a 400 that names the field at fault.
 pub fn invalid(field: Str, take reason: error.Sentence) -> error.Error {
   error.with_field(error.bad_request(reason), field)

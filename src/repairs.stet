@@ -9,9 +9,8 @@ import server/row_ids { Id }
 import server/verbs { Verbs }
 import ./access { Office, Repairs }
 import ./clock
-import ./input { NoMore, Paging, QueryOnly }
+import ./input { FreeText, NoMore, Paging, QueryOnly }
 import ./properties
-import ./visits { Notes }
 import ./work { Repair }
 
 pub fn add_routes(edit router: http.Router<access.Identity>) {
@@ -40,7 +39,7 @@ fn list_repairs(
   tx.page<RepairRecord>(rows, "id desc", paging.page())
 }
 
-data NewRepair is Json { repair: Repair, repaired_at: Moment?, notes: Notes = "" }
+data NewRepair is Json { repair: Repair, repaired_at: Moment?, notes: FreeText = "" }
 
 fn record_repair(office: Office, edit tx: Tx, id: Int, new: NewRepair) -> Created<RepairRecord> {
   drain = properties.show_drain(office, edit tx, id)

@@ -13,7 +13,7 @@ import ./calls { Call }
 import ./clock
 import ./episodes { JudgedVisit }
 import ./facts { GuaranteeDays }
-import ./input { Paging, QueryOnly }
+import ./input { FreeText, Paging, QueryOnly }
 import ./work { Cause, Decision, Method, Repair }
 
 pub fn add_routes(edit router: http.Router<access.Identity>) {
@@ -64,15 +64,13 @@ fn show_visit(user: User, edit tx: Tx, id: Int) -> JudgedVisit {
   episodes.with_verdict(edit tx, record)
 }
 
-pub type Notes = Text where it.char_count() <= 2000
-
 data NewVisit is Json {
   visited_at: Moment?,
   cause: Cause,
   method: Method,
   advised_repair: Repair?,
   repair_decision: Decision?,
-  notes: Notes = "",
+  notes: FreeText = "",
 }
 
 fn check_decision(decision: Decision?, advised_repair: Repair?) {
@@ -121,7 +119,7 @@ data Details is Json, Row {
   method: Method,
   advised_repair: Repair?,
   repair_decision: Decision?,
-  notes: Notes,
+  notes: FreeText,
 }
 
 data Editable is Row { id: Int, called_at: Moment, details: Details }
