@@ -3,8 +3,8 @@ import ./facts { RepairDone, Visit }
 import ./history { History }
 
 pub type Splitter {
-  pub readonly visits: List<Visit> = [],
-  pub readonly repairs: List<RepairDone> = [],
+  visits: List<Visit> = [],
+  repairs: List<RepairDone> = [],
   added: ProofOnly<List<Visit>> = proof_only([]),
   returned: ProofOnly<List<History>> = proof_only([]),
 }
@@ -48,4 +48,15 @@ pub fn Splitter.add(edit self, visit: Visit, repairs: [RepairDone] = []) -> Hist
   @visits.push(visit)
   @added = proof_only(@added + [visit])
   whole
+}
+
+// Returns the last drain once there are no more visits, or none if there never were any.
+pub fn Splitter.finish(take self) -> History? {
+  claim (result is none) == (old @added).is_empty()
+  claim if result is some(last) {
+    (old @returned).flat_map(drain => drain.visits) + last.visits == old @added
+      and is_permutation(last.repairs, old @repairs)
+  }
+
+  if @visits.is_empty() { none } else { History.of(@visits, @repairs) }
 }

@@ -40,23 +40,27 @@ pub fn of_drains(edit tx: Tx, drain_ids: [Int]) -> List<History> {
     where drain_id = any({drain_ids}) order by drain_id, visited_at
     """)
 
-  rows
-    .chunks_by(entry => entry.visit.drain_id)
-    .map(run => History.of(run.map(entry => entry.visit), run[0].repairs()))
+  var splitter = Splitter(), drains = List<History>()
+  for entry in rows {
+    if splitter.add(entry.visit, entry.repairs()) is some(drain) { drains.push(drain) }
+  }
+
+  if splitter.finish() is some(drain) { drains.push(drain) }
+  drains
 }
 
 // Calls `f` with every drain that has a visit, as they all were at one moment. Only one drain is in
 // memory at a time, so there can be any number of them.
 pub fn each_drain(_: Owner, f: fn(History)) {
-  var rows = Splitter()
+  var splitter = Splitter()
   db.each_batch<Entry>(
     "select * from {entries(access.every_repair())} entry order by drain_id, visited_at",
     batch => {
       for entry in batch {
-        if rows.add(entry.visit, entry.repairs()) is some(drain) { f(drain) }
+        if splitter.add(entry.visit, entry.repairs()) is some(drain) { f(drain) }
       }
     },
   )
 
-  if not rows.visits.is_empty() { f(History.of(rows.visits, rows.repairs)) }
+  if splitter.finish() is some(drain) { f(drain) }
 }
