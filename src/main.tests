@@ -3,7 +3,7 @@ import json { Json }
 import keys
 import time
 import server/scenarios { day, kill, start, wait }
-import ./model { Job, Model, Repair, nearest }
+import ./model { Job, Model, RepairDone, nearest }
 import ./scenes { new_call, new_crew, new_drain, owner, row, rows, with_server }
 
 with scenarios, Keys, keys.KeyChecks = scenes.test_keys()
@@ -94,7 +94,7 @@ fn Company.act(edit self, action: Action) {
       expect owner().delete("/visits/{removed.id}").status() == 204
     }
     :repair(drain, kind, step, delay) =>
-      @repair(Repair { id: 0, drain, kind: kind.name, made: step + delay })
+      @repair(RepairDone { id: 0, drain, kind: kind.name, made: step + delay })
     :remove_repair(pick) => if not @model.repairs.is_empty() {
       removed = @model.repairs.remove(pick % @model.repairs.size)
       expect owner().delete("/repairs/{removed.id}").status() == 204
@@ -138,16 +138,16 @@ fn Company.record(edit self, entry: Entry, sent: Decision??) {
   })
 
   reply = owner().post("/calls/{call_id}/visit", body)
-  expect reply.status() == (@model.refusal(job) else 201)
+  expect reply.status() == (@model.error_for_visit(job) else 201)
   if reply.status() == 201 { @model.jobs.push(Job { ..job, id: reply.int_at("id") }) }
 }
 
-fn Company.repair(edit self, new: Repair) {
+fn Company.repair(edit self, new: RepairDone) {
   body = json.object().put("repair", new.kind).put("repaired_at", time_of(new.made))
   reply = owner().post("/drains/{new.drain}/repairs", body.finish())
-  expect reply.status() == (@model.refusal_of_repair(new) else 201)
+  expect reply.status() == (@model.error_for_repair(new) else 201)
   if reply.status() == 201 {
-    @model.repairs.push(Repair { ..new, id: reply.int_at("id") })
+    @model.repairs.push(RepairDone { ..new, id: reply.int_at("id") })
   }
 }
 
@@ -156,7 +156,7 @@ fn Company.patch(edit self, pick: u8, body: Str, change: fn(Job) -> Job) {
   at = pick % @model.jobs.size
   job = change(@model.jobs[at])
   status = owner().patch("/visits/{job.id}", body).status()
-  expect status == (@model.refusal(job) else 200)
+  expect status == (@model.error_for_visit(job) else 200)
   if status == 200 { @model.jobs[at] = job }
 }
 
@@ -174,7 +174,7 @@ fn check_verdicts(model: Model) {
   listed = owner().get("/visits")
   fields = "id verdict.outcome verdict.callback_of verdict.called_back_by verdict.episode_id"
   expect rows(listed, "items", fields) == model.jobs.reversed().map(job => {
-    links = "{or_null(model.fix_of(job)?.id)} {or_null(model.callback_of(job)?.id)}"
+    links = "{or_null(model.callback_of(job)?.id)} {or_null(model.called_back_by(job)?.id)}"
     "{job.id} {quoted(model.outcome(job))} {links} {model.episode_of(job)}"
   })
 
@@ -186,8 +186,9 @@ fn check_episodes(model: Model, drain: Int) {
   jobs = model.jobs.filter(job => job.drain == drain).sorted_by(job => job.visited)
   episodes = jobs.group_by(job => model.episode_of(job))
   listed = owner().get("/drains/{drain}/episodes")
-  expect rows(listed, "items", "id callbacks")
-    == episodes.map((id, own) => { "{id} {own.count(job => model.fix_of(job) is not none)}" })
+  expect rows(listed, "items", "id callbacks") == episodes.map((id, own) => {
+    "{id} {own.count(job => model.callback_of(job) is not none)}"
+  })
 
   for at, own in episodes.values() {
     expect rows(listed, "items.{at}.visits", "id") == own.map(job => "{job.id}")

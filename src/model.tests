@@ -1,5 +1,5 @@
-// A plain model of SPEC.md and NOTES.md, which calls nothing of the server's. Its times are in
-// steps of ten days, so that they often tie.
+// A plain model of the rules in README.md and NOTES.md, which calls nothing of the server's. Its
+// times are in steps of ten days, so that they often tie.
 
 pub data Job {
   id: Int,
@@ -14,10 +14,10 @@ pub data Job {
   decision: Text? = none,
 }
 
-pub data Repair { id: Int, drain: Int, kind: Text, made: Int }
+pub data RepairDone { id: Int, drain: Int, kind: Text, made: Int }
 
 // The present is a few hours after the step `today`.
-pub data Model { jobs: List<Job> = [], repairs: List<Repair> = [], today: Int }
+pub data Model { jobs: List<Job> = [], repairs: List<RepairDone> = [], today: Int }
 
 // Returns the job before this one in its episode.
 fn Model.previous(self, job: Job) -> Job? {
@@ -27,18 +27,19 @@ fn Model.previous(self, job: Job) -> Job? {
   if is_covered { latest } else { none }
 }
 
-pub fn Model.fix_of(self, job: Job) -> Job? {
+// This and `called_back_by` are named as the fields of a verdict are.
+pub fn Model.callback_of(self, job: Job) -> Job? {
   fix = try @previous(job)
   if fix.crew == job.crew or fix.visited <= job.called { fix } else { none }
 }
 
-pub fn Model.callback_of(self, job: Job) -> Job? {
-  @jobs.first_where(other => @fix_of(other) == job)
+pub fn Model.called_back_by(self, job: Job) -> Job? {
+  @jobs.first_where(other => @callback_of(other) == job)
 }
 
 pub fn Model.episode_of(self, job: Job) -> Int { @episode_of(@previous(job) else return job.id) }
 
-fn Model.carrying_out(self, job: Job) -> List<Repair> {
+fn Model.carrying_out(self, job: Job) -> List<RepairDone> {
   @repairs.filter(each => {
     each.kind == job.advice and each.drain == job.drain and each.made >= job.visited
   })
@@ -72,7 +73,7 @@ fn Model.excuse_taken_by(self, job: Job) -> Job? {
   if still_stands { refused } else { none }
 }
 
-pub fn Model.repair_of(self, job: Job) -> Repair? {
+pub fn Model.repair_of(self, job: Job) -> RepairDone? {
   @carrying_out(job).min_by(repair => repair.made)
 }
 
@@ -95,7 +96,7 @@ pub fn Model.advice_status(self, job: Job) -> Text {
 pub fn Model.outcome(self, job: Job) -> Text {
   if @today < job.visited + job.guarantee { return "in_guarantee" }
   if @excuse_of(job) is not none { return "excused" }
-  if @callback_of(job) is none { "lasted" } else { "called_back" }
+  if @called_back_by(job) is none { "lasted" } else { "called_back" }
 }
 
 pub fn Model.count(self, jobs: [Job], outcome: Str) -> Int {
@@ -104,8 +105,8 @@ pub fn Model.count(self, jobs: [Job], outcome: Str) -> Int {
 
 pub fn Model.is_rated(self, job: Job) -> Bool { @outcome(job) is "lasted" | "called_back" }
 
-// Returns the status that the server refuses this visit with, if it does.
-pub fn Model.refusal(self, job: Job) -> Int? {
+// Returns the HTTP status of the error that this visit gets, if it gets one.
+pub fn Model.error_for_visit(self, job: Job) -> Int? {
   if not (job.called <= job.visited <= @today) { return 400 }
   if job.decision is not none and job.advice is none { return 400 }
   is_tie = @jobs.any(other => {
@@ -115,9 +116,9 @@ pub fn Model.refusal(self, job: Job) -> Int? {
   if is_tie { 409 } else { none }
 }
 
-pub fn Model.refusal_of_repair(self, new: Repair) -> Int? {
+pub fn Model.error_for_repair(self, new: RepairDone) -> Int? {
   if new.made > @today { return 400 }
-  if @repairs.any(other => other == Repair { ..new, id: other.id }) { 409 } else { none }
+  if @repairs.any(other => other == RepairDone { ..new, id: other.id }) { 409 } else { none }
 }
 
 // `expected` is in ten-thousandths, and `weight` and `ratio` are in hundredths.
@@ -194,7 +195,7 @@ pub fn Model.troubles(self, in_period: [Job], until: Int?) -> List<Trouble> {
     Trouble {
       drain,
       visits: jobs.size,
-      callbacks: jobs.count(job => @fix_of(job) is not none),
+      callbacks: jobs.count(job => @callback_of(job) is not none),
       declined: jobs.count(job => job.decision == "declined"),
       cause: main.cause,
       last: jobs.map(job => job.visited).max() else panic("no group is empty"),
