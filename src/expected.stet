@@ -57,8 +57,9 @@ pub fn standing(caseloads: [Caseload]) -> Standing {
       and result.weighted.actual.units * 10_000 <= result.weighted.expected.units
   }
 
-  // A crew with a callback always has some expected. If another crew faced that cause too, it can't
-  // escape having a ratio.
+  // A crew with a callback always has some expected. If another crew faced that cause too, the
+  // ratio's divisor isn't 0. So that crew's ratio is really worked out, and isn't the 1.00 for when
+  // nothing came back, which `shared_work_always_has_a_ratio` alone would allow.
   claim if result.actual > 0 { result.expected > 0 }
   claim if caseloads.any(
     load => load.own.called_back > 0 and rated(load.own) < rated(load.company)
