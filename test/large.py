@@ -1,6 +1,9 @@
 #!/usr/bin/env python3
 """Runs the built server on a large history, and checks its reports against SQL that's written
-another way. The reports read visits in batches, which only a large table exercises."""
+another way. The reports read visits in batches, which only a large table exercises.
+
+The checks share one database, and several of them change it, so they only work in the order at the
+end of this file. The "worst drain" is drain 1, which has a twentieth of the visits."""
 import os
 from collections import Counter, defaultdict
 from fractions import Fraction
@@ -50,14 +53,21 @@ def check_ratios(lines):
         assert Fraction(str(line["ratio"])) == round(actual / expected, 2), line
 
 
-def check_reports():
-    wanted = sql("""
+def rated_by_crew():
+    # Returns each crew's id, its rated visits, and its actual and expected callbacks. It takes short
+    # cuts that only suit what fill() stored: each visit is an hour after its call and advises
+    # relining, no advice is accepted, and there are no repairs.
+    return sql("""
+        -- Whether the next visit is in this one's episode, and whether it's another crew's answer
+        -- to a call that came before this fix.
         with judged as (
           select *, coalesce(
             lead(called_at) over by_drain < visited_at + interval '720 hours', false) as goes_on,
             lead(crew_id) over by_drain <> crew_id and lead(called_at) over by_drain < visited_at
               as is_same_blockage
           from visit window by_drain as (partition by drain_id order by visited_at)),
+        -- Whether this fix was called back, whether it has the cause of the visit before in its
+        -- episode, and a number for that episode.
         linked as (
           select *, (goes_on and not is_same_blockage)::int as failed,
             coalesce(lag(goes_on) over by_drain and lag(cause) over by_drain = cause, false)
@@ -65,18 +75,26 @@ def check_reports():
             count(*) filter (where not goes_on)
               over (by_drain rows between unbounded preceding and 1 preceding) as episode
           from judged window by_drain as (partition by drain_id order by visited_at)),
+        -- When this run of one cause began, the latest refusal so far, and the episode's last one.
         runs as (
           select *, max(visited_at) filter (where not is_same_trouble) over so_far as began_at,
             max(visited_at) filter (where repair_decision = 'declined') over so_far as declined_at,
             max(visited_at) filter (where repair_decision = 'declined')
               over (partition by drain_id, episode) as last_declined_at
           from linked window so_far as (partition by drain_id order by visited_at)),
+        -- A visit is rated if its guarantee is over, no refusal stands in its run, and none comes
+        -- later in its episode. Its chance of failing is the company's rate for its cause.
         rated as (
           select *, avg(failed) over (partition by cause) as chance from runs
           where visited_at + interval '720 hours' <= now()
             and (declined_at is null or declined_at < began_at)
             and (last_declined_at is null or last_declined_at < visited_at))
         select crew_id, count(*), sum(failed), sum(chance) from rated group by crew_id""")
+
+
+def check_reports():
+    # This needs the records just as fill() left them.
+    wanted = rated_by_crew()
     ranking = {line["crew_id"]: line for line in call("GET", "/reports/crews")["crews"]}
     rates = call("GET", "/reports/rates")
     by_crew = {line["crew_id"]: line for line in rates["by_crew"]}
@@ -95,6 +113,7 @@ def check_reports():
 
 
 def check_worst_drain():
+    # This adds a visit to the worst drain, and changes its address.
     [[count]] = sql("select count(*) from visit where drain_id = 1")
     episodes = call("GET", "/drains/1/episodes")["items"]
     assert sum(len(episode["visits"]) for episode in episodes) == int(count)
@@ -142,7 +161,9 @@ def add_repairs():
     return call("POST", "/drains/1/repairs", relining)
 
 
-def check_long_refusal(relining):
+def check_standing_refusal(relining):
+    # The refusal from add_repairs() stands until its relining. This removes that repair, and so
+    # leaves the whole episode excused by its first visit.
     def excused():
         episodes = call("GET", "/drains/1/episodes")["items"]
         first = episodes[0]["id"]
@@ -155,8 +176,10 @@ def check_long_refusal(relining):
     assert all(excused())
 
 
-def check_late_refusal():
-    # A visit that's entered before all of the worst drain's takes over their excuse.
+def check_late_entry():
+    # A visit that's entered late, with a time before all of the worst drain's, takes over their
+    # excuse. This needs the relining to have been removed, and leaves the new visit's refusal as
+    # the drain's only decision.
     [[first, earlier]] = sql("""
         select id, to_json(visited_at - interval '24 hours') #>> '{}' from visit where drain_id = 1
         order by visited_at limit 1""")
@@ -171,8 +194,9 @@ def check_late_refusal():
     assert all(each["verdict"]["excused_by"] == visit["id"] for each in episode)
 
 
-def check_last_refusal():
-    # A refusal on the worst drain's last visit answers all the advice before it.
+def check_later_refusal():
+    # A refusal on the worst drain's last visit answers all the advice before it. This needs the
+    # drain as check_late_entry() left it, and first clears that visit's refusal.
     episode = call("GET", "/drains/1/episodes")["items"][0]["visits"]
     call("PATCH", f"/visits/{episode[0]['id']}", {"repair_decision": None})
     advice = {"advised_repair": "relining", "repair_decision": "declined"}
@@ -182,6 +206,7 @@ def check_last_refusal():
 
 
 def check_cures():
+    # This needs add_repairs(), and changes nothing.
     wanted = dict(sql("""
         select drain_id, count(*) filter (where visited_at > last) from visit
         join (select drain_id, max(repaired_at) as last from repair group by 1) done using (drain_id)
@@ -191,7 +216,8 @@ def check_cures():
 
 
 def check_advice():
-    # This goes back in time, remembering what comes later for each drain and kind of repair.
+    # This needs add_repairs() too, for advice with every status, and changes nothing. It goes back
+    # in time, remembering what comes later for each drain and kind of repair.
     events = sql("""
         select id, drain_id, kind, decision, is_repair from (
           select id, drain_id, advised_repair as kind, repair_decision as decision, visited_at as at,
@@ -226,6 +252,6 @@ with running_server():
     relining = add_repairs()
     check_cures()
     check_advice()
-    check_long_refusal(relining)
-    check_late_refusal()
-    check_last_refusal()
+    check_standing_refusal(relining)
+    check_late_entry()
+    check_later_refusal()
